@@ -1,0 +1,39 @@
+// A slow model of the band, which shares no geometry with the program and never finds a corner.
+import ./grid { Halves, Hole, all_holes }
+
+pub type Place = outside | touching | inside
+
+fn turn(a: Hole, b: Hole, c: Hole) -> Int {
+  a.x * (b.y - c.y) + b.x * (c.y - a.y) + c.x * (a.y - b.y)
+}
+
+// The lines through two pegs that have no peg to their right.
+fn fences(pegs: [Hole]) -> List<(Hole, Hole)> {
+  var lines = List<(Hole, Hole)>()
+  for a in pegs {
+    for b in pegs {
+      if a != b and pegs.all(peg => turn(a, b, peg) >= 0) { lines.push((a, b)) }
+    }
+  }
+
+  lines
+}
+
+fn place_among(pegs: [Hole], lines: [(Hole, Hole)], hole: Hole) -> Place {
+  is_in_box = pegs.any(peg => peg.x <= hole.x)
+    and pegs.any(peg => peg.x >= hole.x)
+    and pegs.any(peg => peg.y <= hole.y)
+    and pegs.any(peg => peg.y >= hole.y)
+  if not is_in_box or lines.any(((a, b)) => turn(a, b, hole) < 0) { return :outside }
+  if lines.is_empty() or lines.any(((a, b)) => turn(a, b, hole) == 0) { :touching } else { :inside }
+}
+
+pub fn place(pegs: [Hole], hole: Hole) -> Place { place_among(pegs, fences(pegs), hole) }
+
+// Counts holes, and applies Pick's theorem.
+pub fn area(pegs: [Hole]) -> Halves {
+  lines = fences(pegs)
+  if lines.all(((a, b)) => pegs.all(peg => turn(a, b, peg) == 0)) { return 0 }
+  places = all_holes().map(hole => place_among(pegs, lines, hole))
+  2 * places.count(it => it == :inside) + places.count(it => it == :touching) - 2
+}
