@@ -1,6 +1,8 @@
 // The rubber band: the convex hull of some holes, as a loop of straight stretches.
 import ./grid { Halves, Hole }
 
+part proofs/band
+
 // The band runs counterclockwise, so the inside is to the left of each stretch.
 pub data Stretch { from: Hole, to: Hole }
 
@@ -10,27 +12,96 @@ pub data Band { stretches: List<Stretch> }
 
 // Positive if the hole is to the left of the stretch, and zero if it's in line with it.
 pub fn Stretch.side(self, hole: Hole) -> Int {
+  claim result == bend(@from, @to, hole)
+
   (@to.x - @from.x) * (hole.y - @from.y) - (@to.y - @from.y) * (hole.x - @from.x)
 }
 
 // Whether the hole is on the stretch itself, counting both ends.
 pub fn Stretch.touches(self, hole: Hole) -> Bool {
+  claim result == is_on(self, hole)
+
   @side(hole) == 0
-    and (@from.x - hole.x) * (@to.x - hole.x) + (@from.y - hole.y) * (@to.y - hole.y) <= 0
+    and (@from.x - hole.x) * (@to.x - hole.x) <= 0
+    and (@from.y - hole.y) * (@to.y - hole.y) <= 0
 }
 
-fn Stretch.holds(self, hole: Hole) -> Bool { @side(hole) > 0 or @touches(hole) }
+fn Stretch.holds(self, hole: Hole) -> Bool {
+  claim result == is_held(@from, @to, hole)
+
+  @side(hole) > 0 or @touches(hole)
+}
+
+// Positive if the path from a to b to c bends to the left.
+pub spec fn bend(a: Hole, b: Hole, c: Hole) -> Int {
+  a.x * (b.y - c.y) + b.x * (c.y - a.y) + c.x * (a.y - b.y)
+}
+
+pub spec fn is_on(stretch: Stretch, hole: Hole) -> Bool {
+  Stretch { from, to } = stretch
+  bend(from, to, hole) == 0
+    and min(from.x, to.x) <= hole.x <= max(from.x, to.x)
+    and min(from.y, to.y) <= hole.y <= max(from.y, to.y)
+}
+
+pub spec fn is_left_of(stretch: Stretch, hole: Hole) -> Bool {
+  bend(stretch.from, stretch.to, hole) > 0
+}
+
+// A whole side of the hull: it joins two of the holes, and all the holes are on it or to its left.
+pub spec fn is_side(stretch: Stretch, holes: [Hole]) -> Bool {
+  holes.has(stretch.from)
+    and holes.has(stretch.to)
+    and every hole in holes { is_left_of(stretch, hole) or is_on(stretch, hole) }
+}
+
+// The stretches join end to end, and stop as soon as they're back at the start.
+pub spec fn is_one_loop(stretches: [Stretch]) -> Bool {
+  stretches.size > 0
+    and stretches[stretches.size - 1].to == stretches[0].from
+    and every i in 1..stretches.size {
+      stretches[i].from == stretches[i - 1].to and stretches[i].from != stretches[0].from
+    }
+}
+
+pub spec fn is_hull(band: Band, holes: [Hole]) -> Bool {
+  is_one_loop(band.stretches) and every stretch in band.stretches { is_side(stretch, holes) }
+}
 
 // Wraps the band around the holes, one corner at a time.
 pub fn wrap(holes: [Hole]) -> Band {
   require not holes.is_empty()
+  claim is_hull(result, holes)
 
   start = first_corner(holes)
   var stretches = List<Stretch>(), from = start
+  spec var heading = Step { x: 0, y: -1 }
   loop {
-    to = next_corner(holes, from)
+    invariant holes.has(from)
+    invariant every stretch in stretches { is_side(stretch, holes) }
+    invariant if stretches.is_empty() {
+      from == start
+    } else {
+      stretches[0].from == start and stretches[stretches.size - 1].to == from and from != start
+    }
+
+    invariant every i in 1..stretches.size {
+      stretches[i].from == stretches[i - 1].to and stretches[i].from != start
+    }
+
+    invariant every hole in holes { is_in_view(heading, from, hole) }
+    invariant heading.x != 0 or heading.y != 0
+
+    to = next_corner(holes, from, proof_only(heading))
+    prove every hole in holes { is_held(from, to, hole) }
     stretches.push(Stretch { from, to })
     if to == start { return Band { stretches } }
+    prove to != from
+    prove every hole in holes { is_in_view(step(from, to), to, hole) } by {
+      stays_in_view(from, to, hole)
+    }
+
+    spec heading = step(from, to)
     from = to
   }
 }
@@ -38,6 +109,11 @@ pub fn wrap(holes: [Hole]) -> Band {
 // The lowest of the leftmost holes is always a corner.
 fn first_corner(holes: [Hole]) -> Hole {
   require not holes.is_empty()
+
+  claim holes.has(result)
+  claim every hole in holes {
+    result.x < hole.x or (result.x == hole.x and result.y <= hole.y)
+  }
 
   var corner = holes[0]
   for hole in holes {
@@ -48,10 +124,24 @@ fn first_corner(holes: [Hole]) -> Hole {
 }
 
 // Swings a stretch out from a corner until it holds every hole.
-fn next_corner(holes: [Hole], from: Hole) -> Hole {
+fn next_corner(holes: [Hole], from: Hole, heading: ProofOnly<Step>) -> Hole {
+  proved require heading.x != 0 or heading.y != 0
+  proved require holes.has(from), every hole in holes { is_in_view(heading, from, hole) }
+  claim holes.has(result)
+  claim every hole in holes { is_held(from, result, hole) }
+
   var to = from
-  for hole in holes {
-    if not Stretch { from, to }.holds(hole) { to = hole }
+  for index, hole in holes {
+    invariant holes.has(to)
+    invariant every earlier in holes[..index] { is_held(from, to, earlier) }
+
+    if not Stretch { from, to }.holds(hole) {
+      prove every earlier in holes[..index] { is_held(from, hole, earlier) } by {
+        swing_loses_nothing(heading, from, to, hole, earlier)
+      }
+
+      to = hole
+    }
   }
 
   to
