@@ -1,0 +1,148 @@
+// The rules. Only this module can change a Game, and only by `play`.
+import ./band { Band, is_hull, is_on, wrap }
+import ./grid { Halves, Hole }
+
+pub table Color | title: Str {
+  red           | "Red"
+  blue          | "Blue"
+}
+
+pub fn Color.rival(self) -> Color {
+  match self {
+    :red => :blue
+    :blue => :red
+  }
+}
+
+pub data Peg { letter: Char, color: Color, hole: Hole }
+pub data Player { score: Halves = 0 }
+pub type Move = pull(Char) | pass
+
+pub type Refusal =
+  | game_over
+  | no_such_peg(Char)
+  | rivals_peg(Char)
+  | not_touching(Char)
+  | must_not_pass
+
+pub type Game {
+  pub readonly pegs: List<Peg>,
+  pub readonly band: Band,
+  pub readonly starting_area: Halves,
+  pub readonly red: Player,
+  pub readonly blue: Player,
+  pub readonly turn: Color,
+}
+  claim is_hull(@band, @pegs.map(peg => peg.hole))
+  claim @red.score + @blue.score + @band.area() == @starting_area
+  claim are_distinct(@pegs)
+
+spec fn are_distinct(pegs: [Peg]) -> Bool {
+  every i in 0..pegs.size {
+    every j in 0..i {
+      pegs[i].letter != pegs[j].letter and pegs[i].hole != pegs[j].hole
+    }
+  }
+}
+
+// Red moves first.
+pub fn Game.new(take pegs: List<Peg>) -> Game {
+  require not pegs.is_empty()
+  require every i in 0..pegs.size {
+    every j in 0..i {
+      pegs[i].letter != pegs[j].letter and pegs[i].hole != pegs[j].hole
+    }
+  }
+
+  claim result.pegs == old pegs and result.red.score == 0 and result.blue.score == 0
+
+  band = band_around(pegs)
+  Game { starting_area: band.area(), pegs, band, red: Player {}, blue: Player {}, turn: :red }
+}
+
+fn band_around(pegs: [Peg]) -> Band { wrap(pegs.map(peg => peg.hole)) }
+
+pub fn Game.player(self, color: Color) -> Player {
+  match color {
+    :red => @red
+    :blue => @blue
+  }
+}
+
+// How far the color is ahead, which is negative if it's behind.
+pub fn Game.lead(self, color: Color) -> Halves {
+  @player(color).score - @player(color.rival()).score
+}
+
+pub fn Game.is_over(self) -> Bool { @band.area() == 0 }
+
+// The pegs of this color that the band touches.
+pub fn Game.outer_pegs(self, color: Color) -> List<Peg> {
+  @pegs.filter(peg => peg.color == color and @band.touches(peg.hole))
+}
+
+fn Game.index_of(self, letter: Char) -> Int {
+  @pegs.find_where(peg => peg.letter == letter) else fail Refusal.no_such_peg(letter)
+}
+
+spec fn Game.is_outer(self, peg: Peg) -> Bool {
+  any stretch in @band.stretches { is_on(stretch, peg.hole) }
+}
+
+spec fn Game.may_pull(self, peg: Peg) -> Bool { peg.color == @turn and @is_outer(peg) }
+
+spec fn Game.allows(self, move: Move) -> Bool {
+  match move {
+    :pull(letter) => any peg in @pegs { peg.letter == letter and @may_pull(peg) }
+    :pass => every peg in @pegs { not @may_pull(peg) }
+  }
+}
+
+// Makes a move for the player whose turn it is, or fails with a Refusal.
+pub fn Game.play(edit self, move: Move) {
+  spec before = old self
+  spec mover = before.turn
+
+  claim succeeds == (before.band.area() != 0 and before.allows(move))
+  claim if fails { self == before } else { @turn != mover }
+  claim @starting_area == before.starting_area
+  claim @player(mover.rival()) == before.player(mover.rival())
+
+  // A pull takes that peg alone, and scores the area that the band loses.
+  claim if succeeds and move is :pull(letter) {
+    @player(mover).score == before.player(mover).score + before.band.area() - @band.area()
+      and any index, peg in before.pegs {
+        peg.letter == letter and @pegs == before.pegs.without(index)
+      }
+  }
+
+  claim if succeeds and move is :pass { self == Game { ..before, turn: @turn } }
+
+  if @is_over() { fail Refusal.game_over }
+  match move {
+    :pull(letter) => @pull(letter)
+    :pass => if not @outer_pegs(@turn).is_empty() { fail Refusal.must_not_pass }
+  }
+
+  @turn = @turn.rival()
+}
+
+fn Game.pull(edit self, letter: Char) {
+  index = @index_of(letter)
+  if @pegs[index].color != @turn { fail Refusal.rivals_peg(letter) }
+  if not @band.touches(@pegs[index].hole) { fail Refusal.not_touching(letter) }
+
+  area_before = @band.area()
+  _ = @pegs.remove(index)
+  @band = band_around(@pegs)
+  swept = area_before - @band.area()
+  edit mover = if @turn == :red { @red } else { @blue }
+  mover.score += swept
+}
+
+// The game as it would be after the move.
+pub fn Game.after(self, move: Move) -> Game {
+  var next = copy self
+  next.play(move)
+  next
+}

@@ -1,0 +1,62 @@
+import ./boards { board, scatter, square }
+import ./model
+
+test "a pull scores what the band sweeps, and exposes the peg behind" {
+  var game = square()
+  expect game.starting_area == 32
+  expect game.outer_pegs(:blue).map(peg => peg.letter) == ['n', 'o']
+  game.play(:pull('B'))
+  expect game.red.score == 8 and game.band.area() == 24 and game.turn == :blue
+  expect game.outer_pegs(:blue).map(peg => peg.letter) == ['n', 'o', 'p']
+}
+
+test "a peg along a straight stretch can be pulled, for nothing" {
+  game = square().after(:pull('C'))
+  expect game.red.score == 0 and game.pegs.size == 6 and game.turn == :blue
+}
+
+expect square().after(:pull('Z')) fails :no_such_peg('Z')
+expect square().after(:pull('n')) fails :rivals_peg('n')
+expect square().after(:pull('D')) fails :not_touching('D')
+expect square().after(:pass) fails :must_not_pass
+
+test "a player with no outer peg passes, and the last triangle ends the game" {
+  var game = board([('n', 1, 1), ('o', 5, 1), ('p', 1, 5), ('A', 2, 2)])
+  game.play(:pass)
+  game.play(:pull('n'))
+  expect not game.is_over()
+  game.play(:pull('A'))
+  expect game.is_over() and game.red.score == 8 and game.blue.score == 8
+  expect game.after(:pull('o')) fails :game_over
+  expect game.after(:pass) fails :game_over
+}
+
+fn Game.holes(self) -> List<Hole> { @pegs.map(peg => peg.hole) }
+
+test "any game ends, and scores as the model does" (
+  first: Hole,
+  others: List<(Hole, Bool)>,
+  choices: [u8; 26],
+) {
+  var game = scatter(first, others)
+  for choice in choices {
+    holes = game.holes()
+    mover = game.turn
+    expect game.is_over() == (model.area(holes) == 0)
+    if game.is_over() { break }
+
+    mine = game.pegs.filter(peg => peg.color == mover and model.place(holes, peg.hole) == :touching)
+    expect game.outer_pegs(mover) == mine
+    if mine.is_empty() {
+      game.play(:pass)
+      continue
+    }
+
+    score = game.player(mover).score
+    game.play(:pull(mine[Int(choice) % mine.size].letter))
+    prize = model.area(holes) - model.area(game.holes())
+    expect prize >= 0 and game.player(mover).score == score + prize
+  }
+
+  expect game.is_over() and game.red.score + game.blue.score == game.starting_area
+}
