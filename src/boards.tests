@@ -2,13 +2,15 @@
 import ./game { Game, Peg }
 import ./grid { Hole }
 
-// Capital letters are red, and small ones are blue.
+// Capital letters are red, and small ones are blue. Each side has one shift.
 pub fn board(pegs: [(Char, Int, Int)]) -> Game {
-  Game.new(pegs.map(((letter, x, y)) => Peg {
+  placed = pegs.map(((letter, x, y)) => Peg {
     letter,
     color: if letter is 'A'..='Z' { :red } else { :blue },
     hole: Hole { x, y },
-  }))
+  })
+
+  Game.new(placed, shifts: 1)
 }
 
 //   o . . . B
@@ -29,5 +31,5 @@ pub fn scatter(first: Hole, others: [(Hole, Bool)]) -> Game {
     pegs.push(Peg { letter, color: if is_red { :red } else { :blue }, hole })
   }
 
-  Game.new(pegs)
+  Game.new(pegs, shifts: 2)
 }

@@ -1,5 +1,5 @@
 // The rules. Only this module can change a Game, and only by `play`.
-import ./band { Band, is_hull, is_on, wrap }
+import ./band { Band, is_hull, is_left_of, is_on, is_side, wrap }
 import ./grid { Halves, Hole }
 
 pub table Color | title: Str {
@@ -15,14 +15,18 @@ pub fn Color.rival(self) -> Color {
 }
 
 pub data Peg { letter: Char, color: Color, hole: Hole }
-pub data Player { score: Halves = 0 }
-pub type Move = pull(Char) | pass
+pub data Player { score: Halves = 0, shifts: Size }
+pub type Move = pull(Char) | shift(Char, Hole) | pass
 
 pub type Refusal =
   | game_over
   | no_such_peg(Char)
   | rivals_peg(Char)
   | not_touching(Char)
+  | no_shifts_left
+  | not_inner(Char)
+  | not_inside(Hole)
+  | occupied(Hole)
   | must_not_pass
 
 pub type Game {
@@ -46,7 +50,7 @@ spec fn are_distinct(pegs: [Peg]) -> Bool {
 }
 
 // Red moves first.
-pub fn Game.new(take pegs: List<Peg>) -> Game {
+pub fn Game.new(take pegs: List<Peg>, shifts: Size) -> Game {
   require not pegs.is_empty()
   require every i in 0..pegs.size {
     every j in 0..i {
@@ -54,10 +58,12 @@ pub fn Game.new(take pegs: List<Peg>) -> Game {
     }
   }
 
-  claim result.pegs == old pegs and result.red.score == 0 and result.blue.score == 0
+  claim result.pegs == old pegs and result.turn == :red
+  claim result.red == Player { score: 0, shifts } and result.blue == result.red
 
   band = band_around(pegs)
-  Game { starting_area: band.area(), pegs, band, red: Player {}, blue: Player {}, turn: :red }
+  player = Player { shifts }
+  Game { starting_area: band.area(), pegs, band, red: player, blue: player, turn: :red }
 }
 
 fn band_around(pegs: [Peg]) -> Band { wrap(pegs.map(peg => peg.hole)) }
@@ -81,6 +87,8 @@ pub fn Game.outer_pegs(self, color: Color) -> List<Peg> {
   @pegs.filter(peg => peg.color == color and @band.touches(peg.hole))
 }
 
+pub fn Game.is_free(self, hole: Hole) -> Bool { @pegs.all(peg => peg.hole != hole) }
+
 fn Game.index_of(self, letter: Char) -> Int {
   @pegs.find_where(peg => peg.letter == letter) else fail Refusal.no_such_peg(letter)
 }
@@ -94,6 +102,10 @@ spec fn Game.may_pull(self, peg: Peg) -> Bool { peg.color == @turn and @is_outer
 spec fn Game.allows(self, move: Move) -> Bool {
   match move {
     :pull(letter) => any peg in @pegs { peg.letter == letter and @may_pull(peg) }
+    :shift(letter, to) => @player(@turn).shifts > 0
+      and (any peg in @pegs { peg.letter == letter and not @is_outer(peg) })
+      and (every peg in @pegs { peg.hole != to })
+      and every stretch in @band.stretches { is_left_of(stretch, to) }
     :pass => every peg in @pegs { not @may_pull(peg) }
   }
 }
@@ -111,8 +123,19 @@ pub fn Game.play(edit self, move: Move) {
   // A pull takes that peg alone, and scores the area that the band loses.
   claim if succeeds and move is :pull(letter) {
     @player(mover).score == before.player(mover).score + before.band.area() - @band.area()
+      and @player(mover).shifts == before.player(mover).shifts
       and any index, peg in before.pegs {
         peg.letter == letter and @pegs == before.pegs.without(index)
+      }
+  }
+
+  // A shift moves that peg alone, leaves the band as it was, and costs one shift.
+  claim if succeeds and move is :shift(letter, to) {
+    @band == before.band
+      and @player(mover).score == before.player(mover).score
+      and @player(mover).shifts == before.player(mover).shifts - 1
+      and any index, peg in before.pegs {
+        peg.letter == letter and @pegs == before.pegs.with_item_at(index, Peg { ..peg, hole: to })
       }
   }
 
@@ -121,6 +144,7 @@ pub fn Game.play(edit self, move: Move) {
   if @is_over() { fail Refusal.game_over }
   match move {
     :pull(letter) => @pull(letter)
+    :shift(letter, to) => @shift(letter, to)
     :pass => if not @outer_pegs(@turn).is_empty() { fail Refusal.must_not_pass }
   }
 
@@ -138,6 +162,41 @@ fn Game.pull(edit self, letter: Char) {
   swept = area_before - @band.area()
   edit mover = if @turn == :red { @red } else { @blue }
   mover.score += swept
+}
+
+fn Game.shift(edit self, letter: Char, to: Hole) {
+  if @player(@turn).shifts == 0 { fail Refusal.no_shifts_left }
+  index = @index_of(letter)
+  if @band.touches(@pegs[index].hole) { fail Refusal.not_inner(letter) }
+  if not @band.surrounds(to) { fail Refusal.not_inside(to) }
+  if not @is_free(to) { fail Refusal.occupied(to) }
+
+  proof shift_keeps_hull(@band, @pegs, index, to)
+  @pegs[index].hole = to
+  edit mover = if @turn == :red { @red } else { @blue }
+  mover.shifts -= 1
+}
+
+// The peg that moves isn't a corner, so the same band still fits.
+proof fn shift_keeps_hull(band: Band, pegs: [Peg], index: Int, to: Hole) {
+  require 0 <= index < pegs.size, is_hull(band, pegs.map(peg => peg.hole))
+  require every stretch in band.stretches {
+    not is_on(stretch, pegs[index].hole) and is_left_of(stretch, to)
+  }
+
+  claim is_hull(
+    band,
+    pegs.with_item_at(index, Peg { ..pegs[index], hole: to }).map(peg => peg.hole),
+  )
+
+  spec holes = pegs.map(peg => peg.hole)
+  spec moved = pegs.with_item_at(index, Peg { ..pegs[index], hole: to }).map(peg => peg.hole)
+  prove moved == holes.with_item_at(index, to)
+  prove every stretch in band.stretches { is_side(stretch, moved) } by {
+    prove is_on(stretch, stretch.from) and is_on(stretch, stretch.to)
+    prove moved.has(stretch.from)
+    prove moved.has(stretch.to)
+  }
 }
 
 // The game as it would be after the move.

@@ -1,4 +1,5 @@
 import ./boards { board, scatter, square }
+import ./grid { all_holes }
 import ./model
 
 test "a pull scores what the band sweeps, and exposes the peg behind" {
@@ -59,4 +60,40 @@ test "any game ends, and scores as the model does" (
   }
 
   expect game.is_over() and game.red.score + game.blue.score == game.starting_area
+}
+
+test "a shift moves an inner peg of either color, and changes a prize" {
+  letter = each('D', 'p')
+  game = square().after(:shift(letter, Hole { x: 2, y: 4 }))
+  expect game.red == Player { score: 0, shifts: 0 } and game.blue.shifts == 1
+  expect game.after(:pull('o')).blue.score == 8
+  expect square().after(:pull('C')).after(:pull('o')).blue.score == 16
+}
+
+expect square().after(:shift('Z', Hole { x: 2, y: 2 })) fails :no_such_peg('Z')
+expect square().after(:shift('C', Hole { x: 2, y: 2 })) fails :not_inner('C')
+expect square().after(:shift('D', Hole { x: 1, y: 3 })) fails :not_inside(_)
+expect square().after(:shift('D', Hole { x: 9, y: 3 })) fails :not_inside(_)
+expect square().after(:shift('D', Hole { x: 4, y: 4 })) fails :occupied(_)
+expect square().after(:shift('D', Hole { x: 3, y: 3 })) fails :occupied(_)
+
+test "shifts run out" {
+  game = square().after(:shift('D', Hole { x: 2, y: 2 })).after(:pull('n'))
+  expect game.after(:shift('D', Hole { x: 3, y: 3 })) fails :no_shifts_left
+}
+
+test "the shifts allowed are the model's" (first: Hole, others: [(Hole, Bool); 8], choice: u8) {
+  game = scatter(first, others)
+  holes = game.holes()
+  peg = game.pegs[Int(choice) % game.pegs.size]
+  is_inner = model.place(holes, peg.hole) == :inside
+  for to in all_holes() {
+    is_allowed = is_inner and model.place(holes, to) == :inside and not holes.has(to)
+    next = game.after(:shift(peg.letter, to)) catch _ {
+      expect not is_allowed
+      continue
+    }
+
+    expect is_allowed and model.area(next.holes()) == game.starting_area
+  }
 }
