@@ -205,3 +205,26 @@ pub fn Game.after(self, move: Move) -> Game {
   next.play(move)
   next
 }
+
+// What pulling a peg would do: the area that it would score, and the pegs that the band would newly
+// touch.
+pub data Snap { prize: Halves, band: Band, exposed: List<Peg> }
+
+// Looks ahead to the pull of a peg, whoever's turn it is.
+pub fn Game.snap(self, letter: Char) -> Snap {
+  require not @is_over()
+
+  index = @index_of(letter) catch _ { panic("only a peg on the board has a prize") }
+  var rest = copy @pegs
+  _ = rest.remove(index)
+  band = band_around(rest)
+  exposed = rest.filter(peg => band.touches(peg.hole) and not @band.touches(peg.hole))
+  Snap { prize: @band.area() - band.area(), band, exposed }
+}
+
+// The prize that's on offer for a peg is what its pull scores.
+pub proof fn prize_is_paid(game: Game, letter: Char) {
+  claim if game.after(:pull(letter)) returns next {
+    next.player(game.turn).score == game.player(game.turn).score + game.snap(letter).prize
+  }
+}

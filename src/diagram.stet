@@ -1,0 +1,133 @@
+// Draws the board, with each side's score and prizes beside it.
+import ./band { Band, Stretch }
+import ./game { Color, Game, Peg }
+import ./grid { Hole, all_holes, area_text, columns, rows }
+
+// Characters from one hole to the next. They're about twice as tall as wide, so squares look
+// square.
+const across = 4
+const down = 2
+
+// There's a margin of one character on each side, for the brackets around a peg.
+const width = across * (columns - 1) + 3
+const height = down * (rows - 1) + 1
+
+const shallow_marks: [Char; 3] = ['\'', '-', '_']
+
+fn column_of(hole: Hole) -> Int { across * (hole.x - 1) + 1 }
+fn line_of(hole: Hole) -> Int { down * (rows - hole.y) }
+
+type Canvas { cells: List<Char> = List.filled(width * height, ' ') }
+
+fn Canvas.put(edit self, column: Int, line: Int, mark: Char) {
+  @cells[line * width + column] = mark
+}
+
+fn Canvas.line(self, line: Int) -> Text {
+  var text = ""
+  for mark in @cells[line * width..(line + 1) * width] { text.push_char(mark) }
+  text
+}
+
+// The whole number nearest to the point that's `step` of `steps` along the way.
+fn part_way(from: Int, to: Int, step: Int, steps: Int) -> Int {
+  from + (2 * (to - from) * step + steps).floor_div(2 * steps)
+}
+
+// A steep stretch gets one mark on each line. A shallow one gets one in each column, which sits
+// high, midway or low in its line.
+fn Canvas.draw_stretch(edit self, stretch: Stretch) {
+  (from_column, to_column) = (column_of(stretch.from), column_of(stretch.to))
+  (from_line, to_line) = (line_of(stretch.from), line_of(stretch.to))
+  (run, drop) = (to_column - from_column, to_line - from_line)
+  if run.abs() <= 2 * drop.abs() {
+    mark = if 2 * run.abs() < drop.abs() { '|' } else if run * drop > 0 { '\\' } else { '/' }
+    for step in 0..drop.abs() {
+      @put(part_way(from_column, to_column, step, drop.abs()), from_line + step * drop.sign(), mark)
+    }
+  } else {
+    for step in 0..run.abs() {
+      third = part_way(3 * from_line + 1, 3 * to_line + 1, step, run.abs())
+      @put(from_column + step * run.sign(), third / 3, shallow_marks[third % 3])
+    }
+  }
+}
+
+fn Canvas.draw_peg(edit self, peg: Peg, band: Band) {
+  (column, line) = (column_of(peg.hole), line_of(peg.hole))
+  @put(column, line, peg.letter)
+  if band.touches(peg.hole) {
+    @put(column - 1, line, '[')
+    @put(column + 1, line, ']')
+  }
+}
+
+fn board(game: Game) -> Canvas {
+  var canvas = Canvas {}
+  for stretch in game.band.stretches { canvas.draw_stretch(stretch) }
+  for hole in all_holes() {
+    if game.band.surrounds(hole) { canvas.put(column_of(hole), line_of(hole), '.') }
+  }
+
+  for peg in game.pegs { canvas.draw_peg(peg, game.band) }
+  canvas
+}
+
+fn prize_line(game: Game, peg: Peg) -> Text {
+  snap = game.snap(peg.letter)
+  prize = "  {peg.letter} {area_text(snap.prize).pad_start(4)}"
+  if snap.exposed.is_empty() { return prize }
+  "{prize}  exposes {snap.exposed.map(exposed => "{exposed.letter}").join(" ")}"
+}
+
+fn side_panel(game: Game, color: Color) -> List<Text> {
+  player = game.player(color)
+  var lines: List<Text> = [
+    "{color.title}: {area_text(player.score)} points, {player.shifts.with_noun("shift", "shifts")}",
+  ]
+
+  if game.is_over() { return lines }
+  outer = game.outer_pegs(color)
+  if outer.is_empty() { lines.push("  nothing to pull") }
+  for peg in outer { lines.push(prize_line(game, peg)) }
+  lines
+}
+
+fn panel(game: Game) -> List<Text> {
+  var lines: List<Text> = [
+    "In the band: {area_text(game.band.area())} of {area_text(game.starting_area)}",
+  ]
+
+  for color in Color.all {
+    lines.push("")
+    lines.append(side_panel(game, color))
+  }
+
+  lines
+}
+
+fn board_lines(canvas: Canvas) -> List<Text> {
+  var lines = List<Text>()
+  for line in 0..height {
+    label = if line % down == 0 { "{rows - line / down}" } else { " " }
+    lines.push("{label} {canvas.line(line)}")
+  }
+
+  var axis = ""
+  for x in 1..=columns { axis.add("{x}".pad_start(across)) }
+  lines.push("{axis} ")
+  lines
+}
+
+pub fn draw(game: Game) -> List<Text> {
+  left = board_lines(board(game))
+  right = panel(game)
+  var lines = List<Text>()
+  for index in 0..max(left.size, right.size) {
+    var line = if index < left.size { copy left[index] } else { " ".repeat(width + 2) }
+    if index < right.size { line.add("   {right[index]}") }
+    lines.push(line.trim_end())
+  }
+
+  lines
+}
