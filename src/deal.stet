@@ -1,0 +1,41 @@
+// Scatters the pegs for a new game.
+import random
+import ./band { wrap }
+import ./game { Color, Game, Peg }
+import ./grid { Hole, all_holes }
+
+// Each color has half of the alphabet, and it takes three pegs to enclose anything.
+pub type PegCount = Int where 2 <= it <= 13
+
+// The same seed always gives the same board.
+pub fn deal(seed: Int, pegs_each: PegCount, shifts: Size) -> Game {
+  var rng = random.new(seed)
+  Game.new(scatter(edit rng, pegs_each), shifts)
+}
+
+fn scatter(edit rng: random.Rng, pegs_each: PegCount) -> List<Peg> {
+  loop {
+    var holes = rng.sample(all_holes(), 2 * pegs_each)
+    band = wrap(holes)
+    if band.area() == 0 { continue }
+
+    // Dealing the outer holes first shares them evenly. Blue, who moves second, gets an odd one.
+    holes.sort_by(hole => band.surrounds(hole))
+    var red = List<Hole>(), blue = List<Hole>()
+    for index, hole in holes {
+      if index % 2 == 0 { blue.push(hole) } else { red.push(hole) }
+    }
+
+    return lettered(red, :red, 'A') + lettered(blue, :blue, 'n')
+  }
+}
+
+// Letters run in reading order, so that a peg is easy to find.
+fn lettered(holes: [Hole], color: Color, first_letter: u8) -> List<Peg> {
+  var pegs = List<Peg>()
+  for index, hole in holes.sorted_by(it => (-it.y, it.x)) {
+    pegs.push(Peg { letter: Char(first_letter + u8(index)), color, hole })
+  }
+
+  pegs
+}
