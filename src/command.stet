@@ -1,0 +1,47 @@
+// Reads the lines that a player types.
+import ./game { Move }
+import ./grid { Column, Hole, Row }
+
+pub type Command = play(Move) | show | help | quit
+pub type Mistake = not_understood | off_the_board
+
+const separators = ascii_set(" \t,")
+
+// Case doesn't matter, since the two colors never share a letter.
+pub fn parse(line: Str) -> Command {
+  lower = line.lower_ascii()
+  words = lower.split_in(separators).filter(word => not word.is_empty())
+  match words {
+    [] | ["show"] => :show
+    ["help"] | ["?"] => :help
+    ["quit"] => :quit
+    ["pass"] => :play(:pass)
+    ["pull", peg] | [peg] => :play(:pull(letter(peg)))
+    ["shift", peg, x, y] | ["shift", peg, "to", x, y] => :play(:shift(letter(peg), hole(x, y)))
+    else => fail Mistake.not_understood
+  }
+}
+
+// Returns the letter as the diagram shows it: A to M in capitals, and n to z small.
+fn letter(word: Str) -> Char {
+  if word.size != 1 or not word[0].is_letter() { fail Mistake.not_understood }
+  Char(if word[0] <= 'm' { word[0].upper_ascii() } else { word[0] })
+}
+
+fn hole(column: Str, row: Str) -> Hole {
+  x = column.to_int() else fail Mistake.not_understood
+  y = row.to_int() else fail Mistake.not_understood
+  Hole {
+    x: Column.of(x) else fail Mistake.off_the_board,
+    y: Row.of(y) else fail Mistake.off_the_board,
+  }
+}
+
+// The line that makes this move.
+pub fn spell(move: Move) -> Text {
+  match move {
+    :pull(peg) => "pull {peg}"
+    :shift(peg, to) => "shift {peg} {to.x} {to.y}"
+    :pass => "pass"
+  }
+}

@@ -1,0 +1,25 @@
+expect parse(each("m", "M", "pull m", " PULL\tM ")) == :play(:pull('M'))
+expect parse(each("n", "N")) == :play(:pull('n'))
+expect parse(each("shift c 12 9", "Shift C to 12,9")) == :play(:shift('C', Hole { x: 12, y: 9 }))
+expect parse(each("", "  ", "show")) == :show
+expect parse(each("help", "?")) == :help
+expect parse("quit") == :quit
+
+expect parse(
+  each("pull", "ab", "1", "é", "pull a b", "shift a 1", "shift a x 1")
+) fails :not_understood
+
+expect parse(
+  each("shift a 0 1", "shift a 13 1", "shift a 1 10", "shift a 1 -1")
+) fails :off_the_board
+
+test "a move reads back as it was spelled" (to: Hole) {
+  for peg in "ABCDEFGHIJKLMnopqrstuvwxyz".chars {
+    moves: List<Move> = [:pull(peg), :shift(peg, to), :pass]
+    for move in moves { expect parse(spell(move)) == :play(move) }
+  }
+}
+
+test "no line makes the parser panic" (line: Text) {
+  _ = parse(line) catch _ { :show }
+}
