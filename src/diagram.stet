@@ -1,7 +1,8 @@
 // Draws the board, with each side's score and prizes beside it.
 import ./band { Band, Stretch }
 import ./game { Color, Game, Peg }
-import ./grid { Hole, all_holes, area_text, columns, rows }
+import ./grid { Hole, area_text, columns, rows }
+import ./wording { peg_list }
 
 // Characters from one hole to the next. They're about twice as tall as wide, so squares look
 // square.
@@ -65,10 +66,7 @@ fn Canvas.draw_peg(edit self, peg: Peg, band: Band) {
 fn board(game: Game) -> Canvas {
   var canvas = Canvas {}
   for stretch in game.band.stretches { canvas.draw_stretch(stretch) }
-  for hole in all_holes() {
-    if game.band.surrounds(hole) { canvas.put(column_of(hole), line_of(hole), '.') }
-  }
-
+  for hole in game.open_holes() { canvas.put(column_of(hole), line_of(hole), '.') }
   for peg in game.pegs { canvas.draw_peg(peg, game.band) }
   canvas
 }
@@ -77,15 +75,13 @@ fn prize_line(game: Game, peg: Peg) -> Text {
   snap = game.snap(peg.letter)
   prize = "  {peg.letter} {area_text(snap.prize).pad_start(4)}"
   if snap.exposed.is_empty() { return prize }
-  "{prize}  exposes {snap.exposed.map(exposed => "{exposed.letter}").join(" ")}"
+  "{prize}  exposes {peg_list(snap.exposed)}"
 }
 
 fn side_panel(game: Game, color: Color) -> List<Text> {
   player = game.player(color)
-  var lines: List<Text> = [
-    "{color.title}: {area_text(player.score)} points, {player.shifts.with_noun("shift", "shifts")}",
-  ]
-
+  shifts = player.shifts.with_noun("shift", "shifts")
+  var lines: List<Text> = ["{color.title}: {area_text(player.score)}  ({shifts} left)"]
   if game.is_over() { return lines }
   outer = game.outer_pegs(color)
   if outer.is_empty() { lines.push("  nothing to pull") }

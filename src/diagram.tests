@@ -1,16 +1,16 @@
 import ./boards { scatter, square }
-import ./grid { Hole }
+import ./grid { Hole, all_holes }
 
 test "the diagram shows the band, the pegs and each prize" {
   expect draw(square()).join("\n") == """
     9                                                   In the band: 16 of 16
 
-    8                                                   Red: 0 points, 1 shift
+    8                                                   Red: 0  (1 shift left)
                                                           A    4
     7                                                     B    4  exposes p
                                                           C    0
     6
-                                                        Blue: 0 points, 1 shift
+                                                        Blue: 0  (1 shift left)
     5 [o]-------------[B]                                 n    4
        |               |                                  o    8  exposes D p
     4  |   .   .   p   |

@@ -1,6 +1,6 @@
 // The rules. Only this module can change a Game, and only by `play`.
 import ./band { Band, is_hull, is_left_of, is_on, is_side, wrap }
-import ./grid { Halves, Hole }
+import ./grid { Halves, Hole, all_holes }
 
 pub table Color | title: Str {
   red           | "Red"
@@ -88,6 +88,19 @@ pub fn Game.outer_pegs(self, color: Color) -> List<Peg> {
 }
 
 pub fn Game.is_free(self, hole: Hole) -> Bool { @pegs.all(peg => peg.hole != hole) }
+
+pub fn Game.inner_pegs(self) -> List<Peg> { @pegs.filter(peg => not @band.touches(peg.hole)) }
+
+// The holes that a peg could be shifted to.
+pub fn Game.open_holes(self) -> List<Hole> {
+  all_holes().filter(hole => @band.surrounds(hole) and @is_free(hole))
+}
+
+pub fn Game.can_shift(self) -> Bool {
+  @player(@turn).shifts > 0 and not @inner_pegs().is_empty() and not @open_holes().is_empty()
+}
+
+pub fn Game.must_pass(self) -> Bool { @outer_pegs(@turn).is_empty() and not @can_shift() }
 
 fn Game.index_of(self, letter: Char) -> Int {
   @pegs.find_where(peg => peg.letter == letter) else fail Refusal.no_such_peg(letter)

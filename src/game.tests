@@ -1,5 +1,4 @@
 import ./boards { board, scatter, square }
-import ./grid { all_holes }
 import ./model
 
 test "a pull scores what the band sweeps, and exposes the peg behind" {

@@ -1,0 +1,74 @@
+// The sentences that the game says.
+import ./command { Mistake }
+import ./game { Game, Move, Peg, Refusal }
+import ./grid { Hole, area_text, columns, rows }
+
+pub const help = """
+  Red has the capital letters, and Blue the small ones. Pegs in [brackets] touch the band.
+  Pull one of yours, and you score the area that the band sweeps as it snaps in.
+  When no area is left, the higher score wins.
+
+    pull A        pull your peg A (just "a" will do)
+    shift C 5 4   spend a shift: move inner peg C, of either color, to the dot at
+                  column 5, row 4
+    pass          give up your turn, if you have nothing to pull
+    show          draw the board again
+    help          show this
+    quit          leave the game
+  """
+
+pub fn peg_list(pegs: [Peg]) -> Text { pegs.map(peg => "{peg.letter}").join(" ") }
+
+fn place(hole: Hole) -> Text { "({hole.x}, {hole.y})" }
+
+// Describes a legal move, given the game before it.
+pub fn move_report(game: Game, move: Move) -> Text {
+  mover = game.turn.title
+  match move {
+    :pull(letter) => {
+      snap = game.snap(letter)
+      pull = "{mover} pulls {letter} for {area_text(snap.prize)}"
+      if snap.exposed.is_empty() { return "{pull}." }
+      "{pull}, and the band snaps onto {peg_list(snap.exposed)}."
+    }
+    :shift(letter, to) => "{mover} shifts {letter} to {place(to)}."
+    :pass => "{mover} has nothing to pull, and passes."
+  }
+}
+
+pub fn prompt(game: Game) -> Text {
+  outer = game.outer_pegs(game.turn)
+  if outer.is_empty() { return "{game.turn.title} to move: shift, or pass." }
+  or_shift = if game.can_shift() { ", or shift" } else { "" }
+  "{game.turn.title} to move: pull {peg_list(outer)}{or_shift}."
+}
+
+pub fn outcome(game: Game) -> Text {
+  (red, blue) = (area_text(game.red.score), area_text(game.blue.score))
+  match game.lead(:red).sign() {
+    1 => "Red wins, {red} to {blue}."
+    -1 => "Blue wins, {blue} to {red}."
+    else => "It's a draw, at {red} each."
+  }
+}
+
+pub fn refusal(reason: Refusal) -> Text {
+  match reason {
+    :game_over => "The game is over."
+    :no_such_peg(letter) => "There's no peg {letter} on the board."
+    :rivals_peg(letter) => "Peg {letter} is your rival's."
+    :not_touching(letter) => "The band doesn't touch peg {letter}."
+    :no_shifts_left => "You have no shifts left."
+    :not_inner(letter) => "Peg {letter} touches the band, and only inner pegs shift."
+    :not_inside(hole) => "The hole at {place(hole)} isn't inside the band. Choose a dot."
+    :occupied(hole) => "The hole at {place(hole)} has a peg in it. Choose a dot."
+    :must_not_pass => "You can't pass while you have a peg to pull."
+  }
+}
+
+pub fn mistake(reason: Mistake) -> Text {
+  match reason {
+    :not_understood => "Type a peg's letter to pull it, or \"help\" for the commands."
+    :off_the_board => "Columns run from 1 to {columns}, and rows from 1 to {rows}."
+  }
+}
