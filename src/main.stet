@@ -1,17 +1,19 @@
 import cli
 import io
 import ./deal { PegCount, deal }
-import ./session { Session }
+import ./session { Seat, Session }
 
 // Pull a Peg: pull your pegs from a stretched rubber band, and score the area that it sweeps.
 data Options {
-  board: Int?,         // which board to play (default: a random one)
-  pegs: PegCount = 9,  // pegs of each color, from 2 to 13
-  shifts: Size = 2,    // shifts for each player
+  red: Seat = :human,    // who plays Red, and moves first
+  blue: Seat = :normal,  // who plays Blue
+  board: Int?,           // which board to play (default: a random one)
+  pegs: PegCount = 9,    // pegs of each color
+  shifts: Size = 2,      // shifts for each player
 }
 
 Options is cli.Cli {
-  board as "--board N", pegs as "--pegs N", shifts as "--shifts N"
+  red as "--red", blue as "--blue", board as "--board N", pegs as "--pegs N", shifts as "--shifts N"
 }
 
 // Short enough to remember, and to type in for a rematch.
@@ -44,9 +46,8 @@ fn main() -> u8 {
   options = cli.read<Options>("pull-a-peg") catch e { return cli.report(e) }
   board = options.board else Random.below(random_boards)
   Console.print("Pull a Peg, board {board}. Type \"help\" for the rules.")
-  play(Session(deal(board, options.pegs, options.shifts))) catch e {
-    return io.report(1, "pull-a-peg: {e}")
-  }
+  game = deal(board, options.pegs, options.shifts)
+  play(Session(game, options.red, options.blue)) catch e { return io.report(1, "pull-a-peg: {e}") }
 
   0
 }

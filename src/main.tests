@@ -20,7 +20,15 @@ test "a line that isn't UTF-8 is just a mistake" with scenarios {
 
 test "a bad option is refused" with scenarios {
   with_tool(() => {
-    run = run_command(each("--pegs 1", "--pegs 14", "--shifts -1", "--board x"))
+    run = run_command(each("--pegs 1", "--pegs 14", "--shifts -1", "--board x", "--red nobody"))
     expect run.exit_code == 2 and run.stdout == ""
+  })
+}
+
+test "two computers play to the end without any input" with scenarios {
+  with_tool(() => {
+    run = run_command("--board 7 --pegs 5 --red hard --blue easy")
+    expect run.exit_code == 0 and not run.stdout.contains("to move")
+    expect run.stdout.contains("In the band: 0 of ") and run.stdout.contains("Red wins, ")
   })
 }

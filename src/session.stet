@@ -1,12 +1,30 @@
 // One sitting at the board. It takes typed lines and returns lines to print, and uses no ports.
 import ./command { Command, Mistake }
+import ./computer { Level }
 import ./diagram
-import ./game { Game, Move, Refusal }
+import ./game { Color, Game, Move, Refusal }
 import ./wording
 
-pub type Session { game: Game, has_quit: Bool = false }
+// Who plays a color: a person, or the computer at one of its levels.
+pub table Seat | level: Level? {
+  human        | none
+  easy         | :easy
+  normal       | :normal
+  hard         | :hard
+}
 
-pub fn Session.new(take game: Game) -> Session { Session { game } }
+pub type Session { game: Game, red: Seat, blue: Seat, has_quit: Bool = false }
+
+pub fn Session.new(take game: Game, red: Seat = :human, blue: Seat = :human) -> Session {
+  Session { game, red, blue }
+}
+
+fn Session.seat(self, color: Color) -> Seat {
+  match color {
+    :red => @red
+    :blue => @blue
+  }
+}
 
 pub fn Session.is_finished(self) -> Bool { @has_quit or @game.is_over() }
 pub fn Session.board(self) -> List<Text> { diagram.draw(@game) }
@@ -14,8 +32,13 @@ pub fn Session.prompt(self) -> Text { wording.prompt(@game) }
 
 // Plays the turn if there's nobody to ask, and otherwise returns none.
 pub fn Session.play_unasked(edit self) -> List<Text>? {
-  if not @game.must_pass() { return none }
-  @play(:pass) catch _ { panic("the forced pass was refused") }
+  move = if @game.must_pass() {
+    Move.pass
+  } else {
+    computer.choose(@game, try @seat(@game.turn).level)
+  }
+
+  @play(move) catch _ { panic("the computer's move was refused") }
 }
 
 pub fn Session.respond(edit self, line: Str) -> List<Text> {

@@ -42,3 +42,11 @@ test "a player who could still shift is asked" {
   for line in ["pass", "n"] { _ = session.respond(line) }
   expect session.respond("a").last() == "It's a draw, at 4 each."
 }
+
+test "the computer takes its own turns, and no others" {
+  var session = Session(square(), blue: :easy)
+  expect session.play_unasked() is none
+  _ = session.respond("c")
+  expect session.play_unasked()?.get(1) == "Blue pulls n for 8, and the band snaps onto D p."
+  expect session.play_unasked() is none
+}

@@ -1,0 +1,61 @@
+import ./boards { board, scatter }
+import ./deal { deal }
+import ./game { Color }
+import ./grid { Hole }
+
+// Tries every line of pulls, with no pruning.
+fn minimax(game: Game, depth: Int) -> Halves {
+  if depth == 0 or game.is_over() {
+    return game.player(game.turn).score - game.player(game.turn.rival()).score
+  }
+
+  var leads = List<Halves>()
+  for peg in game.pegs {
+    next = game.after(:pull(peg.letter)) catch _ { continue }
+    leads.push(-minimax(next, depth - 1))
+  }
+
+  leads.max() else -minimax(game.after(:pass), depth - 1)
+}
+
+type Depth = Int where 1 <= it <= 6
+
+test "pruning never changes the answer" (first: Hole, others: [(Hole, Bool); 9], depth: Depth) {
+  game = scatter(first, others)
+  if game.is_over() { return }
+  best = best_of(game, plain_moves(game), depth)
+  expect best.lead == minimax(game, depth)
+  expect best.lead == -minimax(game.after(best.move), depth - 1)
+}
+
+test "looking ahead turns down a big snap that would lose the game" {
+  // A is worth 8, and loses by 12 to 8. B is worth only 4, and wins by the same score.
+  game = board([('A', 3, 1), ('B', 7, 5), ('n', 7, 1), ('o', 5, 5), ('p', 1, 5)])
+  expect choose(game, :easy) == :pull('A')
+  expect choose(game, :normal) == :pull('B')
+}
+
+// Plays a board from both sides, and returns the first level's lead over the two games.
+fn lead_over(level: Level, rival: Level, start: Game) -> Halves {
+  var total = 0
+  for color in Color.all {
+    var position = copy start
+    while not position.is_over() {
+      position.play(choose(position, if position.turn == color { level } else { rival }))
+    }
+
+    total += position.lead(color)
+  }
+
+  total
+}
+
+test "each level beats the one below it" {
+  (level, rival) = each((Level.normal, Level.easy), (Level.hard, Level.normal))
+  var wins = 0
+  for seed in 0..10 {
+    if lead_over(level, rival, deal(seed, 6, shifts: 2)) > 0 { wins += 1 }
+  }
+
+  expect wins >= 7
+}
