@@ -2,15 +2,19 @@
 import ./game { Game, Move }
 import ./grid { Halves, columns, rows }
 
-// `depth` is how many turns it looks ahead, counting its own.
-pub table Level | depth: Size {
-  easy          | 1
-  normal        | 4
-  hard          | 10
+// `depth` is how many turns it looks ahead, counting its own. The gains that a deep search finds in
+// a shift are far off, and easy for the rival to spoil with another, so it needs more `caution`.
+pub table Level | depth: Size | caution: Size {
+  easy          | 1           | 1
+  normal        | 4           | 1
+  hard          | 10          | 3
 }
 
 // No lead can be as large as this.
 const beyond_any_lead = 2 * columns * rows
+
+const shortlist_depth = 4
+const shortlist_size = 12
 
 // A move, and the lead that the player who makes it can expect.
 data Choice { move: Move, lead: Halves }
@@ -18,7 +22,34 @@ data Choice { move: Move, lead: Halves }
 pub fn choose(game: Game, level: Level) -> Move {
   require not game.is_over()
 
-  best_of(game, plain_moves(game), level.depth).move
+  plain = best_of(game, plain_moves(game), level.depth)
+  if not game.can_shift() { return plain.move }
+  shift = best_of(game, promising_shifts(game, level.depth), level.depth)
+  if shift.lead > plain.lead + price_of_shift(game, level) { shift.move } else { plain.move }
+}
+
+// Shifts are scarce, so one has to gain more than this to be worth spending now. The price is
+// higher if the rival can answer in kind, which the search doesn't foresee, and it falls to nothing
+// as the inner pegs run out. The numbers come from self-play.
+fn price_of_shift(game: Game, level: Level) -> Halves {
+  (mine, rivals) = (game.player(game.turn).shifts, game.player(game.turn.rival()).shifts)
+  share = game.band.area() / if mine > rivals { 10 } else { 4 }
+  price = share * min(game.inner_pegs().size - 1, 4) / 4
+  if rivals > 0 { price * level.caution } else { price }
+}
+
+// There may be hundreds of shifts, so a shallow search picks the few that get a deep one.
+fn promising_shifts(game: Game, depth: Int) -> List<Move> {
+  holes = game.open_holes()
+  var choices = List<Choice>()
+  for peg in game.inner_pegs() {
+    for hole in holes {
+      choices.push(best_of(game, [:shift(peg.letter, hole)], min(depth, shortlist_depth)))
+    }
+  }
+
+  choices.sort_by(choice => -choice.lead)
+  choices.first_items(shortlist_size).map(choice => choice.move)
 }
 
 // The pulls, or else the pass.

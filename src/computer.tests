@@ -52,10 +52,38 @@ fn lead_over(level: Level, rival: Level, start: Game) -> Halves {
 
 test "each level beats the one below it" {
   (level, rival) = each((Level.normal, Level.easy), (Level.hard, Level.normal))
+  (pegs_each, shifts) = each((6, 0), (9, 2))
   var wins = 0
   for seed in 0..10 {
-    if lead_over(level, rival, deal(seed, 6, shifts: 2)) > 0 { wins += 1 }
+    if lead_over(level, rival, deal(seed, pegs_each, shifts)) > 0 { wins += 1 }
   }
 
   expect wins >= 7
+}
+
+test "a shift is spent to spoil the rival's prize" {
+  game = board([('n', 1, 1), ('o', 9, 1), ('p', 1, 9), ('A', 2, 2)])
+  expect game.snap('o').prize == 2 * 28
+
+  move = choose(game, :normal)
+  expect move is :shift('A', _)
+  expect "nop".char_list().map(letter => game.after(move).snap(letter).prize).max() == 2 * 24
+}
+
+test "a shift is kept when it would gain nothing" {
+  game = board([('A', 1, 1), ('B', 9, 1), ('C', 1, 9), ('D', 2, 2)])
+  expect choose(game, each(Level.all)) is :pull(_)
+}
+
+test "every level finishes any game with legal moves" (
+  first: Hole,
+  others: [(Hole, Bool); 7],
+  level: Level,
+) {
+  var game = scatter(first, others), turns = 0
+  while not game.is_over() {
+    game.play(choose(game, level))
+    turns += 1
+    expect turns <= 2 * (8 + 4)
+  }
 }
