@@ -92,3 +92,8 @@ fn search(game: Game, depth: Int, floor: Halves, ceiling: Halves) -> Halves {
 
   best
 }
+
+// Whether the scores stay within `margin` of each other after `depth` turns of the best pulls.
+pub fn is_even(game: Game, depth: Size, margin: Halves) -> Bool {
+  search(game, depth, -margin - 1, margin + 1).abs() <= margin
+}

@@ -1,5 +1,6 @@
+import random
 import ./boards { board, scatter }
-import ./deal { deal }
+import ./deal
 import ./game { Color }
 import ./grid { Hole }
 
@@ -55,7 +56,9 @@ test "each level beats the one below it" {
   (pegs_each, shifts) = each((6, 0), (9, 2))
   var wins = 0
   for seed in 0..10 {
-    if lead_over(level, rival, deal(seed, pegs_each, shifts)) > 0 { wins += 1 }
+    var rng = random.new(seed)
+    start = Game.new(deal.scatter(edit rng, pegs_each), shifts)
+    if lead_over(level, rival, start) > 0 { wins += 1 }
   }
 
   expect wins >= 7

@@ -1,19 +1,32 @@
 // Scatters the pegs for a new game.
 import random
 import ./band { wrap }
+import ./computer
 import ./game { Color, Game, Peg }
 import ./grid { Hole, all_holes }
 
 // Each color has half of the alphabet, and it takes three pegs to enclose anything.
 pub type PegCount = Int where 2 <= it <= 13
 
-// The same seed always gives the same board.
+// Many scatters are lost from the start for one side, so this looks for an even one. It asks for
+// less each time, so it soon finds one. The same seed always gives the same board.
 pub fn deal(seed: Int, pegs_each: PegCount, shifts: Size) -> Game {
-  var rng = random.new(seed)
-  Game.new(scatter(edit rng, pegs_each), shifts)
+  var rng = random.new(seed), margin = 4
+  loop {
+    game = Game.new(scatter(edit rng, pegs_each), shifts)
+    if computer.is_even(game, foresight(pegs_each), margin) { return game }
+    margin += 1
+  }
 }
 
-fn scatter(edit rng: random.Rng, pegs_each: PegCount) -> List<Peg> {
+// How many turns of a scatter are checked: the whole game, passes and all, unless the board is so
+// crowded that it would keep the player waiting.
+fn foresight(pegs_each: PegCount) -> Size {
+  if pegs_each <= 9 { 4 * pegs_each } else { 10 }
+}
+
+// Any scatter with some area in it, however uneven.
+pub fn scatter(edit rng: random.Rng, pegs_each: PegCount) -> List<Peg> {
   loop {
     var holes = rng.sample(all_holes(), 2 * pegs_each)
     band = wrap(holes)
