@@ -63,8 +63,29 @@ fn Canvas.draw_peg(edit self, peg: Peg, band: Band) {
   }
 }
 
-fn board(game: Game) -> Canvas {
+// Whether a character's position is strictly inside the band. It may lie between holes, so this
+// scales the band up to characters.
+fn is_inside(band: Band, column: Int, line: Int) -> Bool {
+  band.stretches.all(stretch => {
+    (from_column, from_line) = (column_of(stretch.from), line_of(stretch.from))
+    (run, drop) = (column_of(stretch.to) - from_column, line_of(stretch.to) - from_line)
+    run * (line - from_line) < drop * (column - from_column)
+  })
+}
+
+fn Canvas.shade(edit self, outer: Band, inner: Band) {
+  for line in 0..height {
+    for column in 0..width {
+      if is_inside(outer, column, line) and not is_inside(inner, column, line) {
+        @put(column, line, ':')
+      }
+    }
+  }
+}
+
+fn board(game: Game, swept_from: Band) -> Canvas {
   var canvas = Canvas {}
+  canvas.shade(swept_from, game.band)
   for stretch in game.band.stretches { canvas.draw_stretch(stretch) }
   for hole in game.open_holes() { canvas.put(column_of(hole), line_of(hole), '.') }
   for peg in game.pegs { canvas.draw_peg(peg, game.band) }
@@ -115,8 +136,9 @@ fn board_lines(canvas: Canvas) -> List<Text> {
   lines
 }
 
-pub fn draw(game: Game) -> List<Text> {
-  left = board_lines(board(game))
+// Given where the band was before, this shades the area that it has just swept.
+pub fn draw(game: Game, swept_from: Band? = none) -> List<Text> {
+  left = board_lines(board(game, swept_from else game.band))
   right = panel(game)
   var lines = List<Text>()
   for index in 0..max(left.size, right.size) {

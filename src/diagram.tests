@@ -47,3 +47,18 @@ test "a panel that's taller than the board is shown whole" {
   lines = draw(Game.new(pegs, shifts: 0))
   expect lines.size == 30 and lines[26].trim() == "X    4" and lines[29].trim() == "nothing to pull"
 }
+
+test "the area that a pull swept is shaded" {
+  lines = draw(square().after(:pull('C')).after(:pull('o')), swept_from: square().band)
+  expect lines[8..17].map(line => line.first_bytes(22).trim_end()).join("\n") == """
+    5                 [B]
+        :::::::::::::/ |
+    4   ::::::::::[p]  |
+        :::::::::/     |
+    3   ::::::[D]  .   |
+        :::::/         |
+    2   :::/   .   .   |
+        :/             |
+    1 [A]-------------[n]
+    """
+}

@@ -67,7 +67,7 @@ fn Session.play(edit self, move: Move) -> List<Text> {
   @game.play(move)
 
   var lines: List<Text> = ["", wording.move_report(before, move)]
-  if move is not :pass { lines.append(@board()) }
+  if move is not :pass { lines.append(diagram.draw(@game, swept_from: before.band)) }
   if @game.is_over() { lines.push(wording.outcome(@game)) }
   lines
 }
