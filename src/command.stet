@@ -2,7 +2,7 @@
 import ./game { Move }
 import ./grid { Column, Hole, Row }
 
-pub type Command = play(Move) | show | help | quit
+pub type Command = play(Move) | peek(Move) | hint | undo | show | help | quit
 pub type Mistake = not_understood | off_the_board
 
 const separators = ascii_set(" \t,")
@@ -15,9 +15,18 @@ pub fn parse(line: Str) -> Command {
     [] | ["show"] => :show
     ["help"] | ["?"] => :help
     ["quit"] => :quit
-    ["pass"] => :play(:pass)
-    ["pull", peg] | [peg] => :play(:pull(letter(peg)))
-    ["shift", peg, x, y] | ["shift", peg, "to", x, y] => :play(:shift(letter(peg), hole(x, y)))
+    ["hint"] => :hint
+    ["undo"] => :undo
+    ["peek", ..] => :peek(move_from(words[1..]))
+    else => :play(move_from(words))
+  }
+}
+
+fn move_from(words: [Str]) -> Move {
+  match words {
+    ["pass"] => :pass
+    ["pull", peg] | [peg] => :pull(letter(peg))
+    ["shift", peg, x, y] | ["shift", peg, "to", x, y] => :shift(letter(peg), hole(x, y))
     else => fail Mistake.not_understood
   }
 }

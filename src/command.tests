@@ -3,6 +3,11 @@ expect parse(each("n", "N")) == :play(:pull('n'))
 expect parse(each("shift c 12 9", "Shift C to 12,9")) == :play(:shift('C', Hole { x: 12, y: 9 }))
 expect parse(each("", "  ", "show")) == :show
 expect parse(each("help", "?")) == :help
+expect parse("peek b") == :peek(:pull('B'))
+expect parse("peek shift b 2 3") == :peek(:shift('B', Hole { x: 2, y: 3 }))
+expect parse(each("peek", "peek quit")) fails :not_understood
+expect parse("hint") == :hint
+expect parse("undo") == :undo
 expect parse("quit") == :quit
 
 expect parse(

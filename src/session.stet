@@ -13,7 +13,13 @@ pub table Seat | level: Level? {
   hard         | :hard
 }
 
-pub type Session { game: Game, red: Seat, blue: Seat, has_quit: Bool = false }
+pub type Session {
+  game: Game,
+  red: Seat,
+  blue: Seat,
+  past: List<Game> = [],  // The position before each move that a person chose.
+  has_quit: Bool = false,
+}
 
 pub fn Session.new(take game: Game, red: Seat = :human, blue: Seat = :human) -> Session {
   Session { game, red, blue }
@@ -52,7 +58,15 @@ pub fn Session.respond(edit self, line: Str) -> List<Text> {
 
 fn Session.obey(edit self, order: Command) -> List<Text> {
   match order {
-    :play(move) => @play(move)
+    :play(move) => {
+      before = copy @game
+      lines = @play(move)
+      @past.push(before)
+      lines
+    }
+    :peek(move) => @peek(move)
+    :hint => ["The computer would {command.spell(computer.choose(@game, :hard))}."]
+    :undo => @undo()
     :show => @board()
     :help => wording.help.lines().map(line => "{line}")
     :quit => {
@@ -60,6 +74,20 @@ fn Session.obey(edit self, order: Command) -> List<Text> {
       ["The game is left unfinished."]
     }
   }
+}
+
+fn Session.peek(self, move: Move) -> List<Text> {
+  var lines: List<Text> = ["", "If you {command.spell(move)}:"]
+  lines.append(diagram.draw(@game.after(move), swept_from: @game.band))
+  lines.push("That was only a peek. Type \"show\" for the board as it stands.")
+  lines
+}
+
+fn Session.undo(edit self) -> List<Text> {
+  @game = @past.pop() else return ["There's no move to take back."]
+  var lines: List<Text> = ["", "{@game.turn.title} takes back a move."]
+  lines.append(@board())
+  lines
 }
 
 fn Session.play(edit self, move: Move) -> List<Text> {

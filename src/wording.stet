@@ -12,6 +12,9 @@ pub const help = """
     shift C 5 4   spend a shift: move inner peg C, of either color, to the dot at
                   column 5, row 4
     pass          give up your turn, if you have nothing to pull
+    peek A        see what a pull would do, or a shift, as in "peek shift C 5 4"
+    hint          ask the computer what it would play
+    undo          take back your last move, and any reply to it
     show          draw the board again
     help          show this
     quit          leave the game
