@@ -2,7 +2,6 @@
 import ./band { Band, Stretch }
 import ./game { Color, Game, Peg }
 import ./grid { Hole, area_text, columns, rows }
-import ./wording { peg_list }
 
 // Characters from one hole to the next. They're about twice as tall as wide, so squares look
 // square.
@@ -18,15 +17,47 @@ const shallow_marks: [Char; 3] = ['\'', '-', '_']
 fn column_of(hole: Hole) -> Int { across * (hole.x - 1) + 1 }
 fn line_of(hole: Hole) -> Int { down * (rows - hole.y) }
 
-type Canvas { cells: List<Char> = List.filled(width * height, ' ') }
+pub type Style = plain | colored
 
-fn Canvas.put(edit self, column: Int, line: Int, mark: Char) {
-  @cells[line * width + column] = mark
+// `code` selects the ink on a terminal.
+table Ink | code: Str {
+  red     | "1;91"
+  blue    | "1;94"
+  rubber  | "33"
+  faint   | "2"
 }
 
-fn Canvas.line(self, line: Int) -> Text {
+fn ink_of(color: Color) -> Ink {
+  match color {
+    :red => :red
+    :blue => :blue
+  }
+}
+
+fn Style.paint(self, text: Str, ink: Ink) -> Text {
+  match self {
+    :plain => text
+    :colored => "\u{1b}[{ink.code}m{text}\u{1b}[0m"
+  }
+}
+
+data Cell { mark: Char, ink: Ink }
+type Canvas { cells: List<Cell?> = List.filled(width * height, none) }
+
+fn Canvas.put(edit self, column: Int, line: Int, mark: Char, ink: Ink) {
+  @cells[line * width + column] = Cell { mark, ink }
+}
+
+fn Canvas.line(self, line: Int, style: Style) -> Text {
   var text = ""
-  for mark in @cells[line * width..(line + 1) * width] { text.push_char(mark) }
+  for cell in @cells[line * width..(line + 1) * width] {
+    if cell is some(drawn) {
+      text.add(style.paint("{drawn.mark}", drawn.ink))
+    } else {
+      text.push(' ')
+    }
+  }
+
   text
 }
 
@@ -44,22 +75,23 @@ fn Canvas.draw_stretch(edit self, stretch: Stretch) {
   if run.abs() <= 2 * drop.abs() {
     mark = if 2 * run.abs() < drop.abs() { '|' } else if run * drop > 0 { '\\' } else { '/' }
     for step in 0..drop.abs() {
-      @put(part_way(from_column, to_column, step, drop.abs()), from_line + step * drop.sign(), mark)
+      column = part_way(from_column, to_column, step, drop.abs())
+      @put(column, from_line + step * drop.sign(), mark, :rubber)
     }
   } else {
     for step in 0..run.abs() {
       third = part_way(3 * from_line + 1, 3 * to_line + 1, step, run.abs())
-      @put(from_column + step * run.sign(), third / 3, shallow_marks[third % 3])
+      @put(from_column + step * run.sign(), third / 3, shallow_marks[third % 3], :rubber)
     }
   }
 }
 
 fn Canvas.draw_peg(edit self, peg: Peg, band: Band) {
   (column, line) = (column_of(peg.hole), line_of(peg.hole))
-  @put(column, line, peg.letter)
+  @put(column, line, peg.letter, ink_of(peg.color))
   if band.touches(peg.hole) {
-    @put(column - 1, line, '[')
-    @put(column + 1, line, ']')
+    @put(column - 1, line, '[', :rubber)
+    @put(column + 1, line, ']', :rubber)
   }
 }
 
@@ -77,7 +109,7 @@ fn Canvas.shade(edit self, outer: Band, inner: Band) {
   for line in 0..height {
     for column in 0..width {
       if is_inside(outer, column, line) and not is_inside(inner, column, line) {
-        @put(column, line, ':')
+        @put(column, line, ':', :faint)
       }
     }
   }
@@ -87,47 +119,50 @@ fn board(game: Game, swept_from: Band) -> Canvas {
   var canvas = Canvas {}
   canvas.shade(swept_from, game.band)
   for stretch in game.band.stretches { canvas.draw_stretch(stretch) }
-  for hole in game.open_holes() { canvas.put(column_of(hole), line_of(hole), '.') }
+  for hole in game.open_holes() { canvas.put(column_of(hole), line_of(hole), '.', :faint) }
   for peg in game.pegs { canvas.draw_peg(peg, game.band) }
   canvas
 }
 
-fn prize_line(game: Game, peg: Peg) -> Text {
+fn letter(peg: Peg, style: Style) -> Text { style.paint("{peg.letter}", ink_of(peg.color)) }
+
+fn prize_line(game: Game, peg: Peg, style: Style) -> Text {
   snap = game.snap(peg.letter)
-  prize = "  {peg.letter} {area_text(snap.prize).pad_start(4)}"
+  prize = "  {letter(peg, style)} {area_text(snap.prize).pad_start(4)}"
   if snap.exposed.is_empty() { return prize }
-  "{prize}  exposes {peg_list(snap.exposed)}"
+  "{prize}  exposes {snap.exposed.map(exposed => letter(exposed, style)).join(" ")}"
 }
 
-fn side_panel(game: Game, color: Color) -> List<Text> {
+fn side_panel(game: Game, color: Color, style: Style) -> List<Text> {
   player = game.player(color)
   shifts = player.shifts.with_noun("shift", "shifts")
-  var lines: List<Text> = ["{color.title}: {area_text(player.score)}  ({shifts} left)"]
+  title = style.paint(color.title, ink_of(color))
+  var lines: List<Text> = ["{title}: {area_text(player.score)}  ({shifts} left)"]
   if game.is_over() { return lines }
   outer = game.outer_pegs(color)
   if outer.is_empty() { lines.push("  nothing to pull") }
-  for peg in outer { lines.push(prize_line(game, peg)) }
+  for peg in outer { lines.push(prize_line(game, peg, style)) }
   lines
 }
 
-fn panel(game: Game) -> List<Text> {
+fn panel(game: Game, style: Style) -> List<Text> {
   var lines: List<Text> = [
     "In the band: {area_text(game.band.area())} of {area_text(game.starting_area)}",
   ]
 
   for color in Color.all {
     lines.push("")
-    lines.append(side_panel(game, color))
+    lines.append(side_panel(game, color, style))
   }
 
   lines
 }
 
-fn board_lines(canvas: Canvas) -> List<Text> {
+fn board_lines(canvas: Canvas, style: Style) -> List<Text> {
   var lines = List<Text>()
   for line in 0..height {
     label = if line % down == 0 { "{rows - line / down}" } else { " " }
-    lines.push("{label} {canvas.line(line)}")
+    lines.push("{label} {canvas.line(line, style)}")
   }
 
   var axis = ""
@@ -137,9 +172,9 @@ fn board_lines(canvas: Canvas) -> List<Text> {
 }
 
 // Given where the band was before, this shades the area that it has just swept.
-pub fn draw(game: Game, swept_from: Band? = none) -> List<Text> {
-  left = board_lines(board(game, swept_from else game.band))
-  right = panel(game)
+pub fn draw(game: Game, swept_from: Band? = none, style: Style = :plain) -> List<Text> {
+  left = board_lines(board(game, swept_from else game.band), style)
+  right = panel(game, style)
   var lines = List<Text>()
   for index in 0..max(left.size, right.size) {
     var line = if index < left.size { copy left[index] } else { " ".repeat(width + 2) }

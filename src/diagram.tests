@@ -62,3 +62,12 @@ test "the area that a pull swept is shaded" {
     1 [A]-------------[n]
     """
 }
+
+test "color adds only escapes, and pegs get their own" {
+  colored = draw(square(), style: :colored).join("\n")
+  expect colored.contains("\u{1b}[1;91mD") and colored.contains("\u{1b}[1;94mp")
+
+  var bare = colored.replace("\u{1b}[0m", "")
+  for ink in Ink.all { bare = bare.replace("\u{1b}[{ink.code}m", "") }
+  expect bare == draw(square()).join("\n")
+}

@@ -1,6 +1,8 @@
 import cli
 import io
+import terminal
 import ./deal { PegCount, deal }
+import ./diagram { Style }
 import ./session { Seat, Session }
 
 // Pull a Peg: pull your pegs from a stretched rubber band, and score the area that it sweeps.
@@ -21,6 +23,13 @@ const random_boards = 100_000
 
 fn print_lines(lines: [Text]) {
   for line in lines { Console.print(line) }
+}
+
+fn output_style() -> Style {
+  match terminal.palette(:output) {
+    :plain | :no_color => :plain
+    :ansi16 | :ansi256 | :true_color => :colored
+  }
 }
 
 fn play(take session: Session) {
@@ -47,7 +56,9 @@ fn main() -> u8 {
   board = options.board else Random.below(random_boards)
   Console.print("Pull a Peg, board {board}. Type \"help\" for the rules.")
   game = deal(board, options.pegs, options.shifts)
-  play(Session(game, options.red, options.blue)) catch e { return io.report(1, "pull-a-peg: {e}") }
+  play(Session(game, options.red, options.blue, output_style())) catch e {
+    return io.report(1, "pull-a-peg: {e}")
+  }
 
   0
 }

@@ -1,7 +1,7 @@
 // One sitting at the board. It takes typed lines and returns lines to print, and uses no ports.
 import ./command { Command, Mistake }
 import ./computer { Level }
-import ./diagram
+import ./diagram { Style }
 import ./game { Color, Game, Move, Refusal }
 import ./wording
 
@@ -17,12 +17,18 @@ pub type Session {
   game: Game,
   red: Seat,
   blue: Seat,
+  style: Style,
   past: List<Game> = [],  // The position before each move that a person chose.
   has_quit: Bool = false,
 }
 
-pub fn Session.new(take game: Game, red: Seat = :human, blue: Seat = :human) -> Session {
-  Session { game, red, blue }
+pub fn Session.new(
+  take game: Game,
+  red: Seat = :human,
+  blue: Seat = :human,
+  style: Style = :plain,
+) -> Session {
+  Session { game, red, blue, style }
 }
 
 fn Session.seat(self, color: Color) -> Seat {
@@ -33,7 +39,7 @@ fn Session.seat(self, color: Color) -> Seat {
 }
 
 pub fn Session.is_finished(self) -> Bool { @has_quit or @game.is_over() }
-pub fn Session.board(self) -> List<Text> { diagram.draw(@game) }
+pub fn Session.board(self) -> List<Text> { diagram.draw(@game, style: @style) }
 pub fn Session.prompt(self) -> Text { wording.prompt(@game) }
 
 // Plays the turn if there's nobody to ask, and otherwise returns none.
@@ -78,7 +84,7 @@ fn Session.obey(edit self, order: Command) -> List<Text> {
 
 fn Session.peek(self, move: Move) -> List<Text> {
   var lines: List<Text> = ["", "If you {command.spell(move)}:"]
-  lines.append(diagram.draw(@game.after(move), swept_from: @game.band))
+  lines.append(diagram.draw(@game.after(move), swept_from: @game.band, style: @style))
   lines.push("That was only a peek. Type \"show\" for the board as it stands.")
   lines
 }
@@ -95,7 +101,10 @@ fn Session.play(edit self, move: Move) -> List<Text> {
   @game.play(move)
 
   var lines: List<Text> = ["", wording.move_report(before, move)]
-  if move is not :pass { lines.append(diagram.draw(@game, swept_from: before.band)) }
+  if move is not :pass {
+    lines.append(diagram.draw(@game, swept_from: before.band, style: @style))
+  }
+
   if @game.is_over() { lines.push(wording.outcome(@game)) }
   lines
 }

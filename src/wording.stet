@@ -20,7 +20,7 @@ pub const help = """
     quit          leave the game
   """
 
-pub fn peg_list(pegs: [Peg]) -> Text { pegs.map(peg => "{peg.letter}").join(" ") }
+fn peg_list(pegs: [Peg]) -> Text { pegs.map(peg => "{peg.letter}").join(" ") }
 
 fn place(hole: Hole) -> Text { "({hole.x}, {hole.y})" }
 
