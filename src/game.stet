@@ -241,3 +241,15 @@ pub proof fn prize_is_paid(game: Game, letter: Char) {
     next.player(game.turn).score == game.player(game.turn).score + game.snap(letter).prize
   }
 }
+
+// The game never gets stuck: if one player has to pass, the other has a peg to pull.
+pub proof fn pass_leaves_a_pull(game: Game) {
+  claim if game.after(:pass) returns next {
+    next.band.area() != 0 and any peg in next.pegs { next.allows(:pull(peg.letter)) }
+  }
+
+  spec corner = game.band.stretches[0]
+  prove is_on(corner, corner.from)
+  prove any peg in game.pegs { peg.hole == corner.from }
+  prove any peg in game.pegs { game.is_outer(peg) }
+}

@@ -96,3 +96,31 @@ test "the shifts allowed are the model's" (first: Hole, others: [(Hole, Bool); 8
     expect is_allowed and model.area(next.holes()) == game.starting_area
   }
 }
+
+test "a pass is forced just when there's no other move" (
+  first: Hole,
+  others: [(Hole, Bool); 6],
+  choices: [u8; 16],
+) {
+  var game = scatter(first, others)
+  for choice in choices {
+    if game.is_over() { return }
+    var tries = List<Move>()
+    for peg in game.pegs {
+      tries.push(:pull(peg.letter))
+      for hole in all_holes() { tries.push(:shift(peg.letter, hole)) }
+    }
+
+    positions = tries.filter_map(move => game.after_if_legal(move))
+    expect game.must_pass() == positions.is_empty()
+    game = if positions.is_empty() {
+      game.after(:pass)
+    } else {
+      positions[Int(choice) % positions.size]
+    }
+  }
+}
+
+fn Game.after_if_legal(self, move: Move) -> Game? {
+  @after(move) catch _ { return none }
+}
