@@ -1,0 +1,119 @@
+#!/usr/bin/env python3
+"""Plays whole games against the built program through a pipe, a line at a time.
+
+It reads the pegs off each diagram, and checks every printed number with geometry of its own.
+"""
+import os
+import random
+import re
+import subprocess
+from fractions import Fraction
+
+PANEL_COLUMN = 49
+
+
+def turn(a, b, c):
+    return (b[0] - a[0]) * (c[1] - a[1]) - (b[1] - a[1]) * (c[0] - a[0])
+
+
+def sides(pegs):
+    """The hull's sides, by Andrew's monotone chain."""
+
+    def chain(points):
+        corners = []
+        for point in points:
+            while len(corners) > 1 and turn(corners[-2], corners[-1], point) <= 0:
+                corners.pop()
+            corners.append(point)
+        return corners[:-1]
+
+    points = sorted(pegs.values())
+    corners = chain(points) + chain(points[::-1])
+    return list(zip(corners, corners[1:] + corners[:1]))
+
+
+def area(pegs):
+    return Fraction(sum(turn((0, 0), a, b) for a, b in sides(pegs)), 2)
+
+
+def touching(pegs):
+    return {peg for peg in pegs if any(turn(a, b, pegs[peg]) == 0 for a, b in sides(pegs))}
+
+
+def without(pegs, pulled):
+    return {peg: hole for peg, hole in pegs.items() if peg != pulled}
+
+
+def read_marks(diagram, pattern):
+    """The holes whose characters match, as (character, hole) pairs."""
+    rows = {int(line[0]): line.ljust(PANEL_COLUMN) for line in diagram if re.match(r"\d", line)}
+    marks = [(row[4 * x - 1], (x, y)) for y, row in rows.items() for x in range(1, 13)]
+    return [(mark, hole) for mark, hole in marks if re.match(pattern, mark)]
+
+
+def check_diagram(diagram, pegs, scores):
+    assert dict(read_marks(diagram, "[A-Za-z]")) == pegs
+    panel = "\n".join(line[PANEL_COLUMN:] for line in diagram)
+    enclosed, start = map(Fraction, re.search(r"band: (\S+) of (\S+)", panel).groups())
+    assert enclosed == area(pegs) and enclosed + sum(scores.values()) == start
+    assert {color: Fraction(n) for color, n in re.findall(r"(Red|Blue): (\S+)", panel)} == scores
+
+    prizes = re.findall(r"^ +(\w) +([\d.]+)(?:  exposes (.*))?$", panel, re.M)
+    assert {peg for peg, _, _ in prizes} == (touching(pegs) if enclosed else set())
+    for peg, prize, exposed in prizes:
+        rest = without(pegs, peg)
+        assert Fraction(prize) == enclosed - area(rest)
+        assert set(exposed.split()) == touching(rest) - touching(pegs)
+
+
+def choose(prompt, diagram, pegs, rng):
+    if "shift" in prompt and rng.random() < 0.3:
+        _, (x, y) = rng.choice(read_marks(diagram, r"\."))
+        return f"shift {rng.choice(sorted(set(pegs) - touching(pegs)))} {x} {y}"
+    pulls = re.search(r"pull ([\w ]+)", prompt)
+    return rng.choice(pulls[1].split()) if pulls else "pass"
+
+
+def play(board, options):
+    command = [os.environ["PROGRAM"], "--board", str(board), *options.split()]
+    program = subprocess.Popen(command, stdin=subprocess.PIPE, stdout=subprocess.PIPE, text=True)
+    rng = random.Random(board)
+    pegs, scores, lines = None, {"Red": 0, "Blue": 0}, []
+
+    for line in program.stdout:
+        line = line.rstrip("\n")
+        is_prompt, is_end = " to move: " in line, re.match("Red wins|Blue wins|It's a draw", line)
+        move = re.match(r"(Red|Blue) (pulls|shifts|has) (\w)", line)
+        if not (is_prompt or is_end or move):
+            lines.append(line)
+            continue
+
+        if any(lines):
+            diagram = lines
+            pegs = pegs or dict(read_marks(diagram, "[A-Za-z]"))
+            check_diagram(diagram, pegs, scores)
+        lines = []
+
+        if is_prompt:
+            print(choose(line, diagram, pegs, rng), file=program.stdin, flush=True)
+        elif move and move[2] == "pulls":
+            color, _, peg = move.groups()
+            assert peg in touching(pegs) and peg.isupper() == (color == "Red")
+            scores[color] += area(pegs) - area(without(pegs, peg))
+            del pegs[peg]
+        elif move and move[2] == "shifts":
+            assert move[3] not in touching(pegs)
+            hole = tuple(map(int, re.findall(r"\d+", line)))
+            assert all(turn(a, b, hole) > 0 for a, b in sides(pegs))
+            pegs[move[3]] = hole
+
+    lead = scores["Red"] - scores["Blue"]
+    assert line.startswith("Red wins" if lead > 0 else "Blue wins" if lead < 0 else "It's a draw")
+    assert area(pegs) == 0 and program.wait() == 0
+
+
+for board in range(4):
+    play(board, "")
+    play(board, "--pegs 2 --blue human")
+    play(board, "--red easy --blue human --shifts 5")
+    play(board, "--pegs 13 --red hard --blue hard")
