@@ -14,3 +14,15 @@
 5. A move that's refused costs me nothing, and every game can be played to its end.
 6. The prize that the diagram shows is the prize that I get.
 7. The computer plays by the same rules as I do.
+
+## Other rules that a player would notice
+- The board has 12 columns and 9 rows of holes, and one point is the area of one square between them.
+- Red moves first. Each side has 9 pegs unless `--pegs` says otherwise, from 2 to 13, since each color has half of the alphabet.
+- Pulling a peg along a straight stretch scores nothing, but is still a move. If it's your only outer peg, you can't pass.
+- A player who can neither pull nor shift passes without being asked.
+- The same `--board` and `--pegs` always give the same scatter. The outer pegs are shared evenly, and Blue gets an odd one.
+- The deal skips scatters that the best pulls would make lopsided. It ignores shifts, and with more than 9 pegs a side it checks only the first 10 turns.
+- The computer considers its own shift on the current turn, and only pulls after that, so it doesn't foresee your shifts. `hint` gives the move of its hard level.
+- `undo` goes back to before the last move that a person typed, and can be repeated.
+- Commands ignore case, and an empty line redraws the board. The end of the input acts as `quit`, which exits with 0.
+- Pegs are colored only on a terminal, and not if `NO_COLOR` is set.
