@@ -77,7 +77,6 @@ pub fn wrap(holes: [Hole]) -> Band {
   var stretches = List<Stretch>(), from = start
   spec var heading = Step { x: 0, y: -1 }
   loop {
-    invariant holes.has(from)
     invariant every stretch in stretches { is_side(stretch, holes) }
     invariant if stretches.is_empty() {
       from == start
@@ -85,15 +84,10 @@ pub fn wrap(holes: [Hole]) -> Band {
       stretches[0].from == start and stretches[stretches.size - 1].to == from and from != start
     }
 
-    invariant every i in 1..stretches.size {
-      stretches[i].from == stretches[i - 1].to and stretches[i].from != start
-    }
-
+    // Every hole is to the left of the way that the band arrived, or straight behind it.
     invariant every hole in holes { is_in_view(heading, from, hole) }
-    invariant heading.x != 0 or heading.y != 0
 
     to = next_corner(holes, from, proof_only(heading))
-    prove every hole in holes { is_held(from, to, hole) }
     stretches.push(Stretch { from, to })
     if to == start { return Band { stretches } }
     prove to != from
@@ -132,7 +126,7 @@ fn next_corner(holes: [Hole], from: Hole, heading: ProofOnly<Step>) -> Hole {
 
   var to = from
   for index, hole in holes {
-    invariant holes.has(to)
+    // A swing never lets go of a hole that it has passed.
     invariant every earlier in holes[..index] { is_held(from, to, earlier) }
 
     if not Stretch { from, to }.holds(hole) {

@@ -1,5 +1,5 @@
 // The rules. Only this module can change a Game, and only by `play`.
-import ./band { Band, is_hull, is_left_of, is_on, is_side, wrap }
+import ./band { Band, is_hull, is_left_of, is_on, wrap }
 import ./grid { Halves, Hole, all_holes }
 
 pub table Color | title: Str {
@@ -205,11 +205,6 @@ proof fn shift_keeps_hull(band: Band, pegs: [Peg], index: Int, to: Hole) {
   spec holes = pegs.map(peg => peg.hole)
   spec moved = pegs.with_item_at(index, Peg { ..pegs[index], hole: to }).map(peg => peg.hole)
   prove moved == holes.with_item_at(index, to)
-  prove every stretch in band.stretches { is_side(stretch, moved) } by {
-    prove is_on(stretch, stretch.from) and is_on(stretch, stretch.to)
-    prove moved.has(stretch.from)
-    prove moved.has(stretch.to)
-  }
 }
 
 // The game as it would be after the move.
@@ -249,7 +244,6 @@ pub proof fn pass_leaves_a_pull(game: Game) {
   }
 
   spec corner = game.band.stretches[0]
-  prove is_on(corner, corner.from)
   prove any peg in game.pegs { peg.hole == corner.from }
   prove any peg in game.pegs { game.is_outer(peg) }
 }

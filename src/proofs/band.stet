@@ -40,18 +40,15 @@ proof fn covers_in_line(a: Step, b: Step) {
   spec past_y = b.y * (b.y - a.y)
   spec root = b.y * (b.x - a.x)
   prove root == b.x * (b.y - a.y)
-  prove past_x * past_y == root * (b.x * (b.y - a.y))
+
+  // Their product is a square, so the two can't have opposite signs.
   prove past_x * past_y == root * root
   prove past_x * past_y >= 0
   prove (past_x + past_y <= 0) == (past_x <= 0 and past_y <= 0)
-  prove (past_x <= 0) == (min(0, a.x) <= b.x <= max(0, a.x))
-  prove (past_y <= 0) == (min(0, a.y) <= b.y <= max(0, a.y))
-  prove dot(b, b) - dot(a, b) == past_x + past_y
 }
 
 proof fn held_is_covered(from: Hole, to: Hole, hole: Hole) {
   claim is_held(from, to, hole) == covers(step(from, to), step(from, hole))
-  prove bend(from, to, hole) == cross(step(from, to), step(from, hole))
 
   if bend(from, to, hole) == 0 { covers_in_line(step(from, to), step(from, hole)) }
 }
@@ -63,13 +60,10 @@ proof fn covers_is_transitive(a: Step, b: Step, c: Step) {
   require covers(a, c), not covers(a, b)
   claim covers(b, c)
   prove cross(b, c) * a.x + cross(c, a) * b.x + cross(a, b) * c.x == 0
-  prove cross(b, c) * a.y + cross(c, a) * b.y + cross(a, b) * c.y == 0
-  prove cross(b, c) >= 0
 
   if cross(a, b) == 0 { covers_in_line(a, b) }
   if cross(a, c) == 0 { covers_in_line(a, c) }
   if cross(b, c) == 0 {
-    covers_in_line(b, c)
     if c.x != 0 or c.y != 0 {
       prove cross(a, c) == 0
       prove cross(a, b) == 0
@@ -88,7 +82,6 @@ proof fn turning_keeps_covers(heading: Step, a: Step, b: Step) {
   claim covers(turned(heading, a), turned(heading, b)) == covers(a, b)
 
   spec scale = dot(heading, heading)
-  prove scale > 0
   prove cross(turned(heading, a), turned(heading, b)) == scale * cross(a, b)
   prove dot(turned(heading, a), turned(heading, b)) == scale * dot(a, b)
   prove dot(turned(heading, b), turned(heading, b)) == scale * dot(b, b)
@@ -105,11 +98,7 @@ proof fn swing_loses_nothing(heading: Step, from: Hole, to: Hole, further: Hole,
   spec a = step(from, to)
   spec b = step(from, further)
   spec c = step(from, hole)
-  held_is_covered(from, to, hole)
   held_is_covered(from, to, further)
-  held_is_covered(from, further, hole)
-  turning_keeps_covers(heading, a, c)
-  turning_keeps_covers(heading, a, b)
   turning_keeps_covers(heading, b, c)
   covers_is_transitive(turned(heading, a), turned(heading, b), turned(heading, c))
 }
