@@ -39,9 +39,9 @@ Each color is played by `human`, or by the computer at `easy` (takes the biggest
 | Type | To |
 |-|-|
 | `pull H`, or just `h` | pull a peg |
-| `shift F 10 5` | move an inner peg to column 10, row 5 |
+| `shift F 9 5` | move an inner peg to column 9, row 5 |
 | `pass` | give up your turn, if you have nothing to pull |
-| `peek H`, `peek shift F 10 5` | see the board that a move would leave |
+| `peek H`, `peek shift F 9 5` | see the board that a move would leave |
 | `hint`, `undo`, `show`, `help`, `quit` | do what they say |
 
 ## What's proved, and what's tested
