@@ -52,6 +52,7 @@ fn lead_over(level: Level, rival: Level, start: Game) -> Halves {
 }
 
 test "each level beats the one below it" {
+  set_time_limit(120s)
   (level, rival) = each((Level.normal, Level.easy), (Level.hard, Level.normal))
   (pegs_each, shifts) = each((6, 0), (9, 2))
   var wins = 0
