@@ -1,5 +1,6 @@
 import ./boards { scatter, square }
 import ./grid { Hole, all_holes }
+import ./model
 
 test "the diagram shows the band, the pegs and each prize" {
   expect draw(square()).join("\n") == """
@@ -70,4 +71,152 @@ test "color adds only escapes, and pegs get their own" {
   var bare = colored.replace("\u{1b}[0m", "")
   for ink in Ink.all { bare = bare.replace("\u{1b}[{ink.code}m", "") }
   expect bare == draw(square()).join("\n")
+}
+
+test "the band has a mark for each slope" {
+  game = boards.board([('A', 1, 2), ('B', 8, 1), ('n', 12, 4), ('o', 11, 9), ('p', 3, 8)])
+  expect draw(game).map(line => line.first_bytes(49).trim_end()).join("\n") == """
+    9                                   _____-[o]
+                        _____-----''''''       |
+    8         [p]-'.'''.   .   .   .   .   .   .|
+              /                                 |
+    7         /.   .   .   .   .   .   .   .   . |
+             /                                   |
+    6       /  .   .   .   .   .   .   .   .   . |
+            /                                     |
+    5      /   .   .   .   .   .   .   .   .   .  |
+          /                                        |
+    4     /.   .   .   .   .   .   .   .   .   .  [n]
+         /                                      -'
+    3   /  .   .   .   .   .   .   .   .   . _-'
+        /                                 _-'
+    2 [A]-_.__ .   .   .   .   .   .   .-'
+              '''''-----____         _-'
+    1                       '''''-[B]
+       1   2   3   4   5   6   7   8   9  10  11  12
+    """
+}
+
+// A character's place in the printed diagram, counted from the top left.
+data Spot { column: Int, line: Int }
+
+fn spot_of(hole: Hole) -> Spot { Spot { column: 4 * hole.x - 1, line: 18 - 2 * hole.y } }
+
+// A straight piece of the model's band, on the page.
+data Piece { from: Spot, run: Int, drop: Int }
+
+fn pieces_around(game: Game) -> List<Piece> {
+  model.fences(game.pegs.map(peg => peg.hole)).map(((a, b)) => {
+    (from, to) = (spot_of(a), spot_of(b))
+    Piece { from, run: to.column - from.column, drop: to.line - from.line }
+  })
+}
+
+// Whether the piece passes through the spot just where this mark's ink would be: to within half a
+// column for a steep mark, and a sixth of a line for a shallow one.
+fn Piece.is_drawn_by(self, mark: Char, spot: Spot) -> Bool {
+  (right, below) = (spot.column - @from.column, spot.line - @from.line)
+  if @run.abs() > 2 * @drop.abs() {
+    thirds_below = match mark {
+      '\'' => 3 * below - 1
+      '-' => 3 * below
+      '_' => 3 * below + 1
+      else => return false
+    }
+
+    return right * (right - @run) <= 0
+      and 2 * (thirds_below * @run - 3 * right * @drop).abs() <= @run.abs()
+  }
+
+  leans_the_same_way = match mark {
+    '|' => 2 * @run.abs() < @drop.abs()
+    '/' => 2 * @run.abs() >= @drop.abs() and @run.sign() != @drop.sign()
+    '\\' => 2 * @run.abs() >= @drop.abs() and @run.sign() == @drop.sign()
+    else => false
+  }
+
+  leans_the_same_way
+    and below * (below - @drop) <= 0
+    and 2 * (right * @drop - below * @run).abs() <= @drop.abs()
+}
+
+const band_marks = "'-_|/\\"
+
+fn mark_at(lines: [Text], spot: Spot) -> Char { Char(lines[spot.line].get(spot.column) else ' ') }
+
+// Every spot between the row numbers and the panel.
+fn board_spots() -> List<Spot> {
+  var spots = List<Spot>()
+  for line in 0..17 {
+    for column in 2..49 { spots.push(Spot { column, line }) }
+  }
+
+  spots
+}
+
+fn expect_real_band(game: Game) {
+  (lines, pieces, spots) = (draw(game), pieces_around(game), board_spots())
+  marks = band_marks.char_list()
+  for spot in spots {
+    mark = mark_at(lines, spot)
+    if marks.has(mark) { expect pieces.any(piece => piece.is_drawn_by(mark, spot)) }
+  }
+
+  // A peg, a dot or another stretch may cover the band, but it has no gaps.
+  inked = spots.filter(spot => mark_at(lines, spot) != ' ')
+  for piece in pieces {
+    passed = inked.filter(spot => marks.any(mark => piece.is_drawn_by(mark, spot)))
+    if piece.run.abs() > 2 * piece.drop.abs() {
+      expect Set.of(passed.map(spot => spot.column)).size == piece.run.abs() + 1
+    } else {
+      expect Set.of(passed.map(spot => spot.line)).size == piece.drop.abs() + 1
+    }
+  }
+}
+
+test "the band that's drawn is the real band" (first: Hole, others: List<(Hole, Bool)>) {
+  expect_real_band(scatter(first, others))
+}
+
+test "a stretch of any slope and length is drawn where it lies" {
+  corner = each(Hole { x: 1, y: 1 }, Hole { x: 1, y: 9 })
+  for hole in all_holes() { expect_real_band(scatter(corner, [(hole, false)])) }
+}
+
+test "the dots are the free holes inside the band" (first: Hole, others: List<(Hole, Bool)>) {
+  game = scatter(first, others)
+  (lines, holes) = (draw(game), game.pegs.map(peg => peg.hole))
+  dots = board_spots().filter(spot => mark_at(lines, spot) == '.')
+  open = all_holes().filter(hole => model.place(holes, hole) == :inside and not holes.has(hole))
+  expect Set.of(dots) == Set.of(open.map(spot_of))
+}
+
+fn is_within(pieces: [Piece], spot: Spot) -> Bool {
+  not pieces.is_empty() and pieces.all(piece => {
+    piece.drop * (spot.column - piece.from.column) > piece.run * (spot.line - piece.from.line)
+  })
+}
+
+test "the shading covers what a pull swept, and nothing else" (
+  first: Hole,
+  others: [(Hole, Bool); 6],
+) {
+  before = scatter(first, others)
+  for peg in before.pegs {
+    after = before.after(:pull(peg.letter)) catch _ { continue }
+    lines = draw(after, swept_from: before.band)
+    (outer, inner) = (pieces_around(before), pieces_around(after))
+    for spot in board_spots() {
+      is_swept = is_within(outer, spot) and not is_within(inner, spot)
+      expect mark_at(lines, spot) != if is_swept { ' ' } else { ':' }
+    }
+  }
+}
+
+test "each side's panel has its own score and shifts, whoever is to move" {
+  shifted = square().after(:shift('D', Hole { x: 2, y: 2 }))
+  (game, blue_score) = each((shifted, 0), (shifted.after(:pull('n')), 4))
+  lines = draw(game)
+  expect lines.any(line => line.ends_with("Red: 0  (0 shifts left)"))
+  expect lines.any(line => line.ends_with("Blue: {blue_score}  (1 shift left)"))
 }

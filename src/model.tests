@@ -8,7 +8,7 @@ fn turn(a: Hole, b: Hole, c: Hole) -> Int {
 }
 
 // The lines through two pegs that have no peg to their right.
-fn fences(pegs: [Hole]) -> List<(Hole, Hole)> {
+pub fn fences(pegs: [Hole]) -> List<(Hole, Hole)> {
   var lines = List<(Hole, Hole)>()
   for a in pegs {
     for b in pegs {
