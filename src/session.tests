@@ -1,4 +1,5 @@
-import ./boards { board, square }
+import ./boards { board, scatter, square }
+import ./grid { Hole }
 
 test "a bad line or a refused move is explained, and costs nothing" {
   (line, reply) = each(
@@ -74,4 +75,80 @@ test "undo takes back a move, the shift that it cost, and the computer's reply" 
   expect session.play_unasked() is not none
   expect session.respond("undo")[1] == "Red takes back a move."
   expect session == Session(square(), blue: :easy)
+}
+
+test "undo can be repeated, back to the start" {
+  var session = Session(square()), earlier = List<Session>()
+  for line in ["c", "shift d 2 2", "b", "n"] {
+    earlier.push(session)
+    _ = session.respond(line)
+  }
+
+  for expected in reverse earlier {
+    expect session.respond("undo")[2..] == expected.board()
+    expect session == expected
+  }
+
+  expect session.respond("undo") == ["There's no move to take back."]
+}
+
+test "show and help change nothing" {
+  var session = Session(square())
+  expect session.respond(each("show", "")) == diagram.draw(square())
+  expect session.respond("help").join("\n") == wording.help
+  expect session == Session(square())
+}
+
+// A number picks one of the pegs or holes that the move could use.
+type Action = pull(u8) | shift(u8, u8) | pull_any(u8) | pass | peek(u8) | undo
+
+fn pick<T: Copy>(items: [T], choice: u8) -> T? {
+  if items.is_empty() { none } else { items[Int(choice) % items.size] }
+}
+
+fn Action.order(self, game: Game) -> Command? {
+  match self {
+    :pull(peg) => :play(:pull((try pick(game.outer_pegs(game.turn), peg)).letter))
+    :shift(peg, hole) => {
+      :play(:shift((try pick(game.inner_pegs(), peg)).letter, try pick(game.open_holes(), hole)))
+    }
+    :pull_any(peg) => :play(:pull((try pick(game.pegs, peg)).letter))
+    :pass => :play(:pass)
+    :peek(peg) => :peek(:pull((try pick(game.pegs, peg)).letter))
+    :undo => :undo
+  }
+}
+
+test "a session agrees with a plain stack of positions" (
+  first: Hole,
+  others: [(Hole, Bool); 9],
+  actions: [Action; 16],
+  has_computer: Bool,
+) {
+  var game = scatter(first, others), stack = List<Game>()
+  var session = Session(game, blue: if has_computer { :easy } else { :human })
+  for action in actions {
+    while not session.is_finished() and session.play_unasked() is not none {
+      expect game.must_pass() or (has_computer and game.turn == :blue)
+      game.play(computer.choose(game, :easy))
+    }
+
+    expect session.game == game and session.is_finished() == game.is_over()
+    if game.is_over() { return }
+    order = action.order(game) else continue
+    match order {
+      :play(move) => {
+        _ = session.respond(command.spell(move))
+        next = game.after(move) catch _ { continue }
+        stack.push(replace(edit game, next))
+      }
+      :peek(move) => _ = session.respond("peek {command.spell(move)}")
+      else => {
+        _ = session.respond("undo")
+        if stack.pop() is some(earlier) { game = earlier }
+      }
+    }
+  }
+
+  expect session.game == game
 }
