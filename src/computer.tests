@@ -29,6 +29,15 @@ test "pruning never changes the answer" (first: Hole, others: [(Hole, Bool); 9],
   expect best.lead == -minimax(game.after(best.move), depth - 1)
 }
 
+test "each level looks as far ahead as the README says" {
+  (level, turns) = each((Level.easy, 1), (Level.normal, 4), (Level.hard, 10))
+  for seed in 0..12 {
+    var rng = random.new(seed)
+    game = Game.new(deal.scatter(edit rng, 8), shifts: 0)
+    expect choose(game, level) == best_of(game, plain_moves(game), turns).move
+  }
+}
+
 test "looking ahead turns down a big snap that would lose the game" {
   // A is worth 8, and loses by 12 to 8. B is worth only 4, and wins by the same score.
   game = board([('A', 3, 1), ('B', 7, 5), ('n', 7, 1), ('o', 5, 5), ('p', 1, 5)])

@@ -1,4 +1,4 @@
-import ./boards { board, scatter, square }
+import ./boards { board, puzzle, scatter, square }
 import ./grid { Hole }
 
 test "a bad line or a refused move is explained, and costs nothing" {
@@ -67,6 +67,18 @@ test "a hint names a move that can be typed, and changes nothing" {
   var session = Session(start)
   expect session.respond("hint") == ["The computer would pull B."]
   expect session == Session(start)
+}
+
+test "each seat plays at its own level" {
+  (seat, letter) = each((Seat.easy, 'D'), (Seat.normal, 'C'), (Seat.hard, 'B'))
+  var session = Session(puzzle(), red: seat, blue: each(Seat.all))
+  expect session.play_unasked() is not none
+  expect session.game == puzzle().after(:pull(letter))
+}
+
+test "a hint is the hard level's move, whoever the rival is" {
+  var session = Session(puzzle(), blue: each(Seat.all))
+  expect session.respond("hint") == ["The computer would pull B."]
 }
 
 test "undo takes back a move, the shift that it cost, and the computer's reply" {
