@@ -21,7 +21,7 @@
 - Pulling a peg along a straight stretch scores nothing, but is still a move. If it's your only outer peg, you can't pass.
 - A player who can neither pull nor shift passes without being asked.
 - The same `--board` and `--pegs` always give the same scatter. The outer pegs are shared evenly, and Blue gets an odd one.
-- The deal skips scatters that the best pulls would make lopsided. It ignores shifts, and with more than 9 pegs a side it checks only the first 10 turns.
+- The deal skips scatters that the best pulls would make lopsided. It allows a gap of 2 points, and half a point more for each scatter that it has skipped. It ignores shifts, and with more than 9 pegs a side it checks only the first 10 turns.
 - The computer considers its own shift on the current turn, and only pulls after that, so it doesn't foresee your shifts. `hint` gives the move of its hard level.
 - `undo` goes back to before the last move that a person typed, and can be repeated.
 - Commands ignore case, and an empty line redraws the board. The end of the input acts as `quit`, which exits with 0.

@@ -29,6 +29,17 @@ test "pruning never changes the answer" (first: Hole, others: [(Hole, Bool); 9],
   expect best.lead == -minimax(game.after(best.move), depth - 1)
 }
 
+test "a board is even just when the best pulls end within the margin" (
+  first: Hole,
+  others: [(Hole, Bool); 7],
+  depth: Depth,
+) {
+  game = scatter(first, others)
+  gap = minimax(game, depth).abs()
+  expect is_even(game, depth, gap) and is_even(game, depth, gap + 1)
+  if gap > 0 { expect not is_even(game, depth, gap - 1) }
+}
+
 test "each level looks as far ahead as the README says" {
   (level, turns) = each((Level.easy, 1), (Level.normal, 4), (Level.hard, 10))
   for seed in 0..12 {

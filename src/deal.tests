@@ -27,3 +27,43 @@ test "equal players finish close on a dealt board" {
 
   expect total_gap <= total_area / 20
 }
+
+// More turns than any game without shifts can last.
+const whole_game = 100
+
+test "the deal is the first scatter that's even enough" {
+  set_time_limit(120s)
+  (pegs_each, turns) = each((4, whole_game), (9, whole_game), (10, 10), (13, 10))
+  seed = each(0..4)
+  var rng = random.new(seed)
+  for skipped in 0..100 {
+    game = Game.new(scatter(edit rng, pegs_each), shifts: 2)
+    if computer.is_even(game, turns, margin: 4 + skipped) {
+      expect deal(seed, pegs_each, shifts: 2) == game
+      return
+    }
+  }
+
+  panic("no scatter was even enough")
+}
+
+test "a standard board that's lost from the start isn't dealt" {
+  seed = each(8, 19)
+  var rng = random.new(seed)
+  first = Game.new(scatter(edit rng, 9), shifts: 2)
+  expect not computer.is_even(first, whole_game, margin: 2 * 20)
+  expect computer.is_even(deal(seed, 9, shifts: 2), whole_game, margin: 2 * 4)
+}
+
+test "the number of shifts doesn't change the scatter" {
+  (seed, shifts) = (each(0..4), each(0, 1, 5))
+  expect deal(seed, 5, shifts) == Game.new(deal(seed, 5, shifts: 2).pegs, shifts)
+}
+
+// With four pegs, a few draws in a thousand are all in line.
+test "a scatter that's all in line is drawn again" {
+  var rng = random.new(0)
+  for _ in 0..3000 {
+    expect not Game.new(scatter(edit rng, 2), shifts: 0).is_over()
+  }
+}
