@@ -11,7 +11,7 @@ expect parse("undo") == :undo
 expect parse("quit") == :quit
 
 expect parse(
-  each("pull", "ab", "1", "é", "pull a b", "shift a 1", "shift a x 1")
+  each("pull", "ab", "1", "é", "pull a b", "shift a 1", "shift a x 1", "shift a 1 y")
 ) fails :not_understood
 
 expect parse(

@@ -1,5 +1,10 @@
 // These tests run the real main on a simulated machine.
 import server/scenarios { run_command }
+import ./command
+import ./computer { Level }
+import ./diagram
+import ./game { Game }
+import ./wording
 
 fn with_tool(scene: fn()) { scenarios.run(main, autostart: false, scene) }
 
@@ -30,5 +35,102 @@ test "two computers play to the end without any input" with scenarios {
     run = run_command("--board 7 --pegs 5 --red hard --blue easy")
     expect run.exit_code == 0 and not run.stdout.contains("to move")
     expect run.stdout.contains("In the band: 0 of ") and run.stdout.contains("Red wins, ")
+  })
+}
+
+// A board's number has to keep its meaning, since people note it down for a rematch.
+test "board 11 is the one in the README" with scenarios {
+  with_tool(() => {
+    expect run_command("--board 11").stdout == """
+      Pull a Peg, board 11. Type "help" for the rules.
+      9         [n]-----[A]-____                          In the band: 57 of 57
+            _-''                '''''-----____
+      8 [o]' .   .   .   .   .   .   .   .   .'''.'-[p]   Red: 0  (2 shifts left)
+         |                                           |      A    1
+      7 [q]  .   .   .   .   r   .   .   .   s   .   |      C    2
+          \\                                          |      H    6  exposes F
+      6    \\ .   .   .   B   .   .   t   .   .   u  [C]     I  4.5  exposes G v
+             \\                                      /
+      5       \\  .   .   .   .   .   .   .   D   ./       Blue: 0  (2 shifts left)
+               \\                                 /          n    1
+      4         \\.   .   E   .   .   .   F   .  /           o    1
+                 \\                            /             p  6.5  exposes s
+      3            \\ v   .   G   .   .  _.__[H]             q  1.5
+                    \\       ____----''''
+      2             [I]-''''
+
+      1
+         1   2   3   4   5   6   7   8   9  10  11  12
+      Red to move: pull A C H I, or shift.
+      The game is left unfinished.
+
+      """
+  })
+}
+
+test "the options choose the board, the pegs and the shifts" with scenarios {
+  (board, pegs, shifts) = each((-3, 2, 0), (5, 6, 3), (100_000, 13, 50))
+  with_tool(() => {
+    printed = run_command("--board {board} --pegs {pegs} --shifts {shifts}").stdout
+    expect printed.contains(diagram.draw(deal(board, pegs, shifts)).join("\n"))
+    expect printed.count("({shifts} shifts left)") == 2
+  })
+}
+
+test "a random board's number deals that board again" with scenarios {
+  with_tool(() => {
+    first = run_command("--pegs 4").stdout
+    number = first.trim_prefix("Pull a Peg, board ").cut('.').0
+    expect run_command("--pegs 4 --board {number}").stdout == first
+    expect run_command("--pegs 4").stdout != first
+  })
+}
+
+// What each move of a whole game would be reported as, and the lines that Red would type.
+fn transcript(take game: Game, red: Level, blue: Level) -> (List<Text>, Text) {
+  var reports = List<Text>(), typed = ""
+  while not game.is_over() {
+    move = computer.choose(game, if game.turn == :red { red } else { blue })
+    reports.push(wording.move_report(game, move))
+    if game.turn == :red and not game.must_pass() { typed.add("{command.spell(move)}\n") }
+    game.play(move)
+  }
+
+  (reports + [wording.outcome(game)], typed)
+}
+
+fn is_report(line: Str) -> Bool {
+  ["Red ", "Blue ", "It's "].any(start => line.starts_with(start)) and not line.contains("to move")
+}
+
+fn reports_in(printed: Str) -> List<Text> {
+  printed.lines().filter(is_report).map(line => copy line)
+}
+
+// On this board, each pairing of levels gives a different game.
+test "each color is played at the level that was asked for" with scenarios {
+  (red, blue) = (each(Level.all), each(Level.all))
+  with_tool(() => {
+    printed = run_command("--board 5 --pegs 5 --red {red.name} --blue {blue.name}").stdout
+    expect reports_in(printed) == transcript(deal(5, 5, shifts: 2), red, blue).0
+  })
+}
+
+test "by default, a person plays Red against the normal level" with scenarios {
+  with_tool(() => {
+    game = deal(5, 5, shifts: 2)
+    (reports, typed) = transcript(game, :easy, :normal)
+    expect [Level.easy, :hard].all(other => transcript(game, :easy, other).0 != reports)
+    expect reports_in(run_command("--board 5 --pegs 5", input: typed).stdout) == reports
+  })
+}
+
+test "pegs are colored only on a terminal, and not if NO_COLOR is set" with scenarios {
+  (variables, has_terminal) = (each("", "NO_COLOR=1"), each(false, true))
+  with_tool(() => {
+    run = run_command("{variables} --board 7 --pegs 3 --red easy", has_terminal: has_terminal)
+    expect run.exit_code == 0
+    expect run.stdout.contains("\u{1b}[1;91mA") == (has_terminal and variables == "")
+    expect run.stdout.contains("\u{1b}") == (has_terminal and variables == "")
   })
 }
