@@ -1,7 +1,8 @@
 #!/usr/bin/env python3
 """Plays whole games against the built program through a pipe, a line at a time.
 
-It reads the pegs off each diagram, and checks every printed number with geometry of its own.
+It reads the pegs off each diagram, and checks every move, prompt and printed number with rules and
+geometry of its own.
 """
 import os
 import random
@@ -44,6 +45,28 @@ def without(pegs, pulled):
     return {peg: hole for peg, hole in pegs.items() if peg != pulled}
 
 
+def pulls(pegs, color):
+    return sorted(peg for peg in touching(pegs) if peg.isupper() == (color == "Red"))
+
+
+def open_holes(pegs):
+    holes = {(x, y) for x in range(1, 13) for y in range(1, 10)} - set(pegs.values())
+    band = sides(pegs)
+    return {hole for hole in holes if all(turn(a, b, hole) > 0 for a, b in band)}
+
+
+def can_shift(pegs, shifts_left):
+    return shifts_left > 0 and set(pegs) != touching(pegs) and bool(open_holes(pegs))
+
+
+def prompt_for(pegs, color, shifts_left):
+    letters, may_shift = " ".join(pulls(pegs, color)), can_shift(pegs, shifts_left)
+    if not letters:
+        assert may_shift
+        return f"{color} to move: shift, or pass."
+    return f"{color} to move: pull {letters}{', or shift' if may_shift else ''}."
+
+
 def read_marks(diagram, pattern):
     """The holes whose characters match, as (character, hole) pairs."""
     rows = {int(line[0]): line.ljust(PANEL_COLUMN) for line in diagram if re.match(r"\d", line)}
@@ -51,12 +74,14 @@ def read_marks(diagram, pattern):
     return [(mark, hole) for mark, hole in marks if re.match(pattern, mark)]
 
 
-def check_diagram(diagram, pegs, scores):
+def check_diagram(diagram, pegs, scores, shifts):
     assert dict(read_marks(diagram, "[A-Za-z]")) == pegs
+    assert {hole for _, hole in read_marks(diagram, r"\.")} == open_holes(pegs)
     panel = "\n".join(line[PANEL_COLUMN:] for line in diagram)
     enclosed, start = map(Fraction, re.search(r"band: (\S+) of (\S+)", panel).groups())
     assert enclosed == area(pegs) and enclosed + sum(scores.values()) == start
     assert {color: Fraction(n) for color, n in re.findall(r"(Red|Blue): (\S+)", panel)} == scores
+    assert {color: int(n) for color, n in re.findall(r"(Red|Blue): .*\((\d+)", panel)} == shifts
 
     prizes = re.findall(r"^ +(\w) +([\d.]+)(?:  exposes (.*))?$", panel, re.M)
     assert {peg for peg, _, _ in prizes} == (touching(pegs) if enclosed else set())
@@ -70,15 +95,16 @@ def choose(prompt, diagram, pegs, rng):
     if "shift" in prompt and rng.random() < 0.3:
         _, (x, y) = rng.choice(read_marks(diagram, r"\."))
         return f"shift {rng.choice(sorted(set(pegs) - touching(pegs)))} {x} {y}"
-    pulls = re.search(r"pull ([\w ]+)", prompt)
-    return rng.choice(pulls[1].split()) if pulls else "pass"
+    offered = re.search(r"pull ([\w ]+)", prompt)
+    return rng.choice(offered[1].split()) if offered else "pass"
 
 
-def play(board, options):
+def play(board, options, shifts_each=2):
     command = [os.environ["PROGRAM"], "--board", str(board), *options.split()]
     program = subprocess.Popen(command, stdin=subprocess.PIPE, stdout=subprocess.PIPE, text=True)
     rng = random.Random(board)
     pegs, scores, lines = None, {"Red": 0, "Blue": 0}, []
+    mover, rival, shifts = "Red", "Blue", {"Red": shifts_each, "Blue": shifts_each}
 
     for line in program.stdout:
         line = line.rstrip("\n")
@@ -91,29 +117,41 @@ def play(board, options):
         if any(lines):
             diagram = lines
             pegs = pegs or dict(read_marks(diagram, "[A-Za-z]"))
-            check_diagram(diagram, pegs, scores)
+            check_diagram(diagram, pegs, scores, shifts)
         lines = []
 
+        assert bool(is_end) == (area(pegs) == 0)
         if is_prompt:
+            assert line == prompt_for(pegs, mover, shifts[mover])
             print(choose(line, diagram, pegs, rng), file=program.stdin, flush=True)
-        elif move and move[2] == "pulls":
-            color, _, peg = move.groups()
-            assert peg in touching(pegs) and peg.isupper() == (color == "Red")
-            scores[color] += area(pegs) - area(without(pegs, peg))
-            del pegs[peg]
-        elif move and move[2] == "shifts":
-            assert move[3] not in touching(pegs)
-            hole = tuple(map(int, re.findall(r"\d+", line)))
-            assert all(turn(a, b, hole) > 0 for a, b in sides(pegs))
-            pegs[move[3]] = hole
+        elif move:
+            color, verb, peg = move.groups()
+            assert color == mover
+            if verb == "pulls":
+                assert peg in pulls(pegs, mover)
+                prize = area(pegs) - area(without(pegs, peg))
+                assert Fraction(re.search(r"for (\d+(\.5)?)", line)[1]) == prize
+                scores[mover] += prize
+                del pegs[peg]
+            elif verb == "shifts":
+                hole = tuple(map(int, re.findall(r"\d+", line)))
+                assert peg in set(pegs) - touching(pegs) and hole in open_holes(pegs)
+                assert shifts[mover] > 0
+                shifts[mover] -= 1
+                pegs[peg] = hole
+            else:
+                assert not pulls(pegs, mover)
+            mover, rival = rival, mover
 
     lead = scores["Red"] - scores["Blue"]
     assert line.startswith("Red wins" if lead > 0 else "Blue wins" if lead < 0 else "It's a draw")
+    final = [Fraction(n) for n in re.findall(r"\d+(?:\.5)?", line)]
+    assert final == sorted(set(scores.values()), reverse=True)
     assert area(pegs) == 0 and program.wait() == 0
 
 
 for board in range(4):
     play(board, "")
     play(board, "--pegs 2 --blue human")
-    play(board, "--red easy --blue human --shifts 5")
+    play(board, "--red easy --blue human --shifts 5", shifts_each=5)
     play(board, "--pegs 13 --red hard --blue hard")
