@@ -1,5 +1,5 @@
 // The rubber band: the convex hull of some holes, as a loop of straight stretches.
-import ./grid { Halves, Hole }
+import ./grid { Halves, Hole, columns, rows }
 
 part proofs/band
 
@@ -64,20 +64,35 @@ pub spec fn is_one_loop(stretches: [Stretch]) -> Bool {
     }
 }
 
+pub spec fn has_no_corner_twice(stretches: [Stretch]) -> Bool {
+  every i in 0..stretches.size {
+    every j in 0..i { stretches[i].from != stretches[j].from }
+  }
+}
+
 pub spec fn is_hull(band: Band, holes: [Hole]) -> Bool {
-  is_one_loop(band.stretches) and every stretch in band.stretches { is_side(stretch, holes) }
+  is_one_loop(band.stretches)
+    and has_no_corner_twice(band.stretches)
+    and every stretch in band.stretches { is_side(stretch, holes) }
 }
 
 // Wraps the band around the holes, one corner at a time.
 pub fn wrap(holes: [Hole]) -> Band {
   require not holes.is_empty()
   claim is_hull(result, holes)
+  claim terminates
+  claim never panics
 
   start = first_corner(holes)
   var stretches = List<Stretch>(), from = start
   spec var heading = Step { x: 0, y: -1 }
   loop {
+    decreases columns * rows - stretches.size
+    invariant stretches.size <= columns * rows
     invariant every stretch in stretches { is_side(stretch, holes) }
+    invariant every i in 1..stretches.size { stretches[i].from == stretches[i - 1].to }
+    invariant has_no_corner_twice(stretches)
+    invariant every stretch in stretches { stretch.from != from }
     invariant if stretches.is_empty() {
       from == start
     } else {
@@ -89,8 +104,10 @@ pub fn wrap(holes: [Hole]) -> Band {
 
     to = next_corner(holes, from, proof_only(heading))
     stretches.push(Stretch { from, to })
+    proof corners_run_out(stretches)
     if to == start { return Band { stretches } }
     prove to != from
+    proof next_corner_is_new(stretches, holes)
     prove every hole in holes { is_in_view(step(from, to), to, hole) } by {
       stays_in_view(from, to, hole)
     }

@@ -102,3 +102,39 @@ proof fn swing_loses_nothing(heading: Step, from: Hole, to: Hole, further: Hole,
   turning_keeps_covers(heading, b, c)
   covers_is_transitive(turned(heading, a), turned(heading, b), turned(heading, c))
 }
+
+// Why the wrapping ends. Only one side leads to each corner, so the first corner that the band
+// reaches again is its start, and there are only so many holes.
+
+proof fn one_side_arrives(a: Stretch, b: Stretch, holes: [Hole]) {
+  require is_side(a, holes), is_side(b, holes), a.to == b.to
+  claim a == b
+
+  prove is_held(a.from, a.to, b.from) and is_held(b.from, b.to, a.from)
+  prove bend(a.from, a.to, b.from) == -bend(b.from, b.to, a.from)
+}
+
+proof fn next_corner_is_new(path: [Stretch], holes: [Hole]) {
+  require path.size > 0, has_no_corner_twice(path)
+  require every stretch in path { is_side(stretch, holes) }
+  require every i in 1..path.size { path[i].from == path[i - 1].to }
+  require path[path.size - 1].to != path[0].from
+  claim every stretch in path { stretch.from != path[path.size - 1].to }
+
+  spec last = path[path.size - 1]
+  prove every i in 1..path.size { path[i].from != last.to } by {
+    if path[i].from == last.to { one_side_arrives(path[i - 1], last, holes) }
+  }
+}
+
+proof fn corners_run_out(path: [Stretch]) {
+  require has_no_corner_twice(path)
+  claim path.size <= columns * rows
+
+  pigeonhole_in_range(
+    path,
+    stretch => (stretch.from.y - 1) * columns + stretch.from.x - 1,
+    0,
+    columns * rows,
+  )
+}
