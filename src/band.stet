@@ -1,7 +1,7 @@
 // The rubber band: the convex hull of some holes, as a loop of straight stretches.
 import ./grid { Halves, Hole, columns, rows }
 
-part proofs/band
+part proofs/band, proofs/area
 
 // The band runs counterclockwise, so the inside is to the left of each stretch.
 pub data Stretch { from: Hole, to: Hole }
@@ -158,9 +158,60 @@ fn next_corner(holes: [Hole], from: Hole, heading: ProofOnly<Step>) -> Hole {
   to
 }
 
-// The shoelace formula.
+// The shoelace formula. The lemmas below say what it measures.
 pub fn Band.area(self) -> Halves {
+  claim never panics
+
   @stretches.sum(stretch => stretch.from.x * stretch.to.y - stretch.to.x * stretch.from.y)
+}
+
+// The area, in half squares, of the triangle that joins a stretch to a hole.
+pub spec fn triangle(stretch: Stretch, apex: Hole) -> Int {
+  bend(stretch.from, stretch.to, apex).abs()
+}
+
+pub spec fn are_in_line(holes: [Hole]) -> Bool {
+  every a in holes {
+    every b in holes {
+      every c in holes { bend(a, b, c) == 0 }
+    }
+  }
+}
+
+// Join any of the holes to each side of the hull, and the triangles add up to the band's area.
+pub proof fn area_is_exact(band: Band, holes: [Hole], apex: Hole) {
+  require is_hull(band, holes), holes.has(apex)
+  claim band.area() == band.stretches.sum(stretch => triangle(stretch, apex))
+  claim band.area() >= 0
+
+  area_from_any_apex(band, apex)
+  prove every stretch in band.stretches { bend(stretch.from, stretch.to, apex) >= 0 }
+}
+
+// So no triangle is left out of that sum.
+pub proof fn band_has_each_side(band: Band, holes: [Hole], side: Stretch) {
+  require is_hull(band, holes), is_side(side, holes)
+  claim band.stretches.has(side)
+
+  spec at = furthest(band.stretches, step(side.from, side.to))
+  furthest_corner_ends_side(band, holes, side, at)
+  one_side_arrives(band.stretches[at], side, holes)
+}
+
+pub proof fn only_a_line_has_no_area(band: Band, holes: [Hole]) {
+  require is_hull(band, holes)
+  claim (band.area() == 0) == are_in_line(holes)
+
+  spec first = band.stretches[0]
+  area_is_exact(band, holes, first.from)
+  if band.area() == 0 {
+    prove every hole in holes { is_on(first, hole) } by { area_is_exact(band, holes, hole) }
+    stretch_is_straight(first, holes)
+  }
+
+  if are_in_line(holes) {
+    prove every stretch in band.stretches { triangle(stretch, first.from) == 0 }
+  }
 }
 
 // Whether the hole is at a corner of the band, or along a straight stretch.
