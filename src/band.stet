@@ -1,7 +1,7 @@
 // The rubber band: the convex hull of some holes, as a loop of straight stretches.
 import ./grid { Halves, Hole, columns, rows }
 
-part proofs/band, proofs/area
+part proofs/band, proofs/area, proofs/sweep
 
 // The band runs counterclockwise, so the inside is to the left of each stretch.
 pub data Stretch { from: Hole, to: Hole }
@@ -212,6 +212,38 @@ pub proof fn only_a_line_has_no_area(band: Band, holes: [Hole]) {
   if are_in_line(holes) {
     prove every stretch in band.stretches { triangle(stretch, first.from) == 0 }
   }
+}
+
+// What a band swept as it snapped in from a hole: the triangles between that hole and the stretches
+// that now face it.
+pub spec fn swept(band: Band, from: Hole) -> Int {
+  band.stretches.sum(stretch => if is_left_of(stretch, from) { 0 } else { triangle(stretch, from) })
+}
+
+pub spec fn lacks_only(rest: [Hole], holes: [Hole], gone: Hole) -> Bool {
+  holes.has(gone)
+    and (every hole in rest { holes.has(hole) })
+    and every hole in holes { hole == gone or rest.has(hole) }
+}
+
+// When a hole goes, the band loses the area that it sweeps, and so never grows.
+pub proof fn loses_what_it_sweeps(
+  before: Band,
+  holes: [Hole],
+  after: Band,
+  rest: [Hole],
+  gone: Hole,
+) {
+  require is_hull(before, holes), is_hull(after, rest), lacks_only(rest, holes, gone)
+  claim before.area() - after.area() == swept(after, gone)
+  claim swept(after, gone) >= 0
+
+  area_from_any_apex(before, gone)
+  area_from_any_apex(after, gone)
+  far_sides_stay(before, holes, after, rest, gone)
+  prove before.area() == before.stretches.sum(stretch => far_triangle(stretch, gone))
+  prove after.area() + swept(after, gone)
+    == after.stretches.sum(stretch => far_triangle(stretch, gone))
 }
 
 // Whether the hole is at a corner of the band, or along a straight stretch.

@@ -1,5 +1,5 @@
 // The rules. Only this module can change a Game, and only by `play`.
-import ./band { Band, is_hull, is_left_of, is_on, wrap }
+import ./band { Band, area_is_exact, is_hull, is_left_of, is_on, loses_what_it_sweeps, swept, wrap }
 import ./grid { Halves, Hole, all_holes }
 
 pub table Color | title: Str {
@@ -40,6 +40,7 @@ pub type Game {
   claim is_hull(@band, @pegs.map(peg => peg.hole))
   claim @red.score + @blue.score + @band.area() == @starting_area
   claim are_distinct(@pegs)
+  claim @red.score >= 0 and @blue.score >= 0 and @band.area() >= 0
 
 spec fn are_distinct(pegs: [Peg]) -> Bool {
   every i in 0..pegs.size {
@@ -62,6 +63,7 @@ pub fn Game.new(take pegs: List<Peg>, shifts: Size) -> Game {
   claim result.red == Player { score: 0, shifts } and result.blue == result.red
 
   band = band_around(pegs)
+  proof area_is_exact(band, pegs.map(peg => peg.hole), pegs[0].hole)
   player = Player { shifts }
   Game { starting_area: band.area(), pegs, band, red: player, blue: player, turn: :red }
 }
@@ -142,6 +144,17 @@ pub fn Game.play(edit self, move: Move) {
       }
   }
 
+  // That's the area between the peg and the new band, and no move lowers a score.
+  claim if succeeds and move is :pull(letter) {
+    every peg in before.pegs {
+      if peg.letter == letter {
+        @player(mover).score == before.player(mover).score + swept(@band, peg.hole)
+      }
+    }
+  }
+
+  claim @red.score >= before.red.score and @blue.score >= before.blue.score
+
   // A shift moves that peg alone, leaves the band as it was, and costs one shift.
   claim if succeeds and move is :shift(letter, to) {
     @band == before.band
@@ -170,11 +183,26 @@ fn Game.pull(edit self, letter: Char) {
   if not @band.touches(@pegs[index].hole) { fail Refusal.not_touching(letter) }
 
   area_before = @band.area()
+  spec before = self
   _ = @pegs.remove(index)
   @band = band_around(@pegs)
-  swept = area_before - @band.area()
+  proof pull_sweeps(before.band, before.pegs, index, @band)
+  prize = area_before - @band.area()
   edit mover = if @turn == :red { @red } else { @blue }
-  mover.score += swept
+  mover.score += prize
+}
+
+proof fn pull_sweeps(before: Band, pegs: [Peg], index: Int, after: Band) {
+  require 0 <= index < pegs.size, is_hull(before, pegs.map(peg => peg.hole))
+  require is_hull(after, pegs.without(index).map(peg => peg.hole))
+  claim before.area() - after.area() == swept(after, pegs[index].hole)
+  claim 0 <= after.area() <= before.area()
+
+  spec holes = pegs.map(peg => peg.hole)
+  spec rest = pegs.without(index).map(peg => peg.hole)
+  prove rest == holes.without(index)
+  loses_what_it_sweeps(before, holes, after, rest, holes[index])
+  area_is_exact(after, rest, after.stretches[0].from)
 }
 
 fn Game.shift(edit self, letter: Char, to: Hole) {
@@ -221,11 +249,13 @@ pub data Snap { prize: Halves, band: Band, exposed: List<Peg> }
 // Looks ahead to the pull of a peg, whoever's turn it is.
 pub fn Game.snap(self, letter: Char) -> Snap {
   require not @is_over()
+  claim result.prize >= 0
 
   index = @index_of(letter) catch _ { panic("only a peg on the board has a prize") }
   var rest = copy @pegs
   _ = rest.remove(index)
   band = band_around(rest)
+  proof pull_sweeps(@band, @pegs, index, band)
   exposed = rest.filter(peg => band.touches(peg.hole) and not @band.touches(peg.hole))
   Snap { prize: @band.area() - band.area(), band, exposed }
 }
