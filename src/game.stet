@@ -1,5 +1,8 @@
 // The rules. Only this module can change a Game, and only by `play`.
-import ./band { Band, area_is_exact, is_hull, is_left_of, is_on, loses_what_it_sweeps, swept, wrap }
+import ./band {
+  Band, are_in_line, only_a_line_has_no_area, area_is_exact, is_hull, is_left_of, is_on,
+  loses_what_it_sweeps, swept, wrap,
+}
 import ./grid { Halves, Hole, all_holes }
 
 pub table Color | title: Str {
@@ -82,7 +85,12 @@ pub fn Game.lead(self, color: Color) -> Halves {
   @player(color).score - @player(color.rival()).score
 }
 
-pub fn Game.is_over(self) -> Bool { @band.area() == 0 }
+pub fn Game.is_over(self) -> Bool {
+  claim result == are_in_line(@pegs.map(peg => peg.hole))
+
+  proof only_a_line_has_no_area(@band, @pegs.map(peg => peg.hole))
+  @band.area() == 0
+}
 
 // The pegs of this color that the band touches.
 pub fn Game.outer_pegs(self, color: Color) -> List<Peg> {
@@ -123,6 +131,12 @@ spec fn Game.allows(self, move: Move) -> Bool {
       and every stretch in @band.stretches { is_left_of(stretch, to) }
     :pass => every peg in @pegs { not @may_pull(peg) }
   }
+}
+
+// The most turns that the game can still last. Each pull uses up a peg and each shift a shift, and
+// there's at most one pass before either.
+pub spec fn Game.most_turns_left(self) -> Int {
+  2 * (@pegs.size + @red.shifts + @blue.shifts) + if @allows(:pass) { 1 } else { 0 }
 }
 
 // Makes a move for the player whose turn it is, or fails with a Refusal.
@@ -167,6 +181,12 @@ pub fn Game.play(edit self, move: Move) {
 
   claim if succeeds and move is :pass { self == Game { ..before, turn: @turn } }
 
+  // Every game ends, however it's played.
+  claim if succeeds { 0 <= @most_turns_left() < before.most_turns_left() }
+  claim terminates
+  claim never panics
+
+  proof some_peg_is_outer(self)
   if @is_over() { fail Refusal.game_over }
   match move {
     :pull(letter) => @pull(letter)
@@ -237,6 +257,9 @@ proof fn shift_keeps_hull(band: Band, pegs: [Peg], index: Int, to: Hole) {
 
 // The game as it would be after the move.
 pub fn Game.after(self, move: Move) -> Game {
+  claim terminates
+  claim never panics
+
   var next = copy self
   next.play(move)
   next
@@ -273,7 +296,17 @@ pub proof fn pass_leaves_a_pull(game: Game) {
     next.band.area() != 0 and any peg in next.pegs { next.allows(:pull(peg.letter)) }
   }
 
+  some_peg_is_outer(game)
+}
+
+// Until the game is over, the player to move has a move that `play` accepts.
+pub proof fn there_is_a_move(game: Game) {
+  claim game.allows(:pass) or any peg in game.pegs { game.allows(:pull(peg.letter)) }
+}
+
+proof fn some_peg_is_outer(game: Game) {
+  claim any peg in game.pegs { game.is_outer(peg) }
+
   spec corner = game.band.stretches[0]
   prove any peg in game.pegs { peg.hole == corner.from }
-  prove any peg in game.pegs { game.is_outer(peg) }
 }
