@@ -127,6 +127,8 @@ fn board(game: Game, swept_from: Band) -> Canvas {
 fn letter(peg: Peg, style: Style) -> Text { style.paint("{peg.letter}", ink_of(peg.color)) }
 
 fn prize_line(game: Game, peg: Peg, style: Style) -> Text {
+  proved require game.pegs.has(peg)
+
   snap = game.snap(peg.letter)
   prize = "  {letter(peg, style)} {area_text(snap.prize).pad_start(4)}"
   if snap.exposed.is_empty() { return prize }

@@ -94,42 +94,78 @@ pub fn Game.is_over(self) -> Bool {
 
 // The pegs of this color that the band touches.
 pub fn Game.outer_pegs(self, color: Color) -> List<Peg> {
+  claim every peg in result { @pegs.has(peg) }
+  claim every peg in @pegs { result.has(peg) == (peg.color == color and @is_outer(peg)) }
+
   @pegs.filter(peg => peg.color == color and @band.touches(peg.hole))
 }
 
 pub fn Game.is_free(self, hole: Hole) -> Bool { @pegs.all(peg => peg.hole != hole) }
 
-pub fn Game.inner_pegs(self) -> List<Peg> { @pegs.filter(peg => not @band.touches(peg.hole)) }
+pub fn Game.inner_pegs(self) -> List<Peg> {
+  claim every peg in result { @pegs.has(peg) }
+  claim every peg in @pegs { result.has(peg) == not @is_outer(peg) }
+
+  @pegs.filter(peg => not @band.touches(peg.hole))
+}
 
 // The holes that a peg could be shifted to.
 pub fn Game.open_holes(self) -> List<Hole> {
+  claim every hole: Hole { result.has(hole) == @is_open(hole) }
+
   all_holes().filter(hole => @band.surrounds(hole) and @is_free(hole))
 }
 
 pub fn Game.can_shift(self) -> Bool {
+  claim result == @allows_a_shift()
+
+  prove every peg in @inner_pegs() {
+    every to in @open_holes() {
+      @allows(:shift(peg.letter, to)) == (@player(@turn).shifts > 0)
+    }
+  }
+
+  prove if @inner_pegs().first() is some(peg) and @open_holes().first() is some(to) {
+    @pegs.has(peg) and @allows(:shift(peg.letter, to)) == (@player(@turn).shifts > 0)
+  }
+
   @player(@turn).shifts > 0 and not @inner_pegs().is_empty() and not @open_holes().is_empty()
 }
 
-pub fn Game.must_pass(self) -> Bool { @outer_pegs(@turn).is_empty() and not @can_shift() }
+pub fn Game.must_pass(self) -> Bool {
+  claim result == (@allows(:pass) and not @allows_a_shift())
+
+  @outer_pegs(@turn).is_empty() and not @can_shift()
+}
 
 fn Game.index_of(self, letter: Char) -> Int {
   @pegs.find_where(peg => peg.letter == letter) else fail Refusal.no_such_peg(letter)
 }
 
-spec fn Game.is_outer(self, peg: Peg) -> Bool {
+pub spec fn Game.is_outer(self, peg: Peg) -> Bool {
   any stretch in @band.stretches { is_on(stretch, peg.hole) }
 }
 
 spec fn Game.may_pull(self, peg: Peg) -> Bool { peg.color == @turn and @is_outer(peg) }
 
-spec fn Game.allows(self, move: Move) -> Bool {
+pub spec fn Game.is_open(self, hole: Hole) -> Bool {
+  (every peg in @pegs { peg.hole != hole })
+    and every stretch in @band.stretches { is_left_of(stretch, hole) }
+}
+
+pub spec fn Game.allows(self, move: Move) -> Bool {
   match move {
     :pull(letter) => any peg in @pegs { peg.letter == letter and @may_pull(peg) }
     :shift(letter, to) => @player(@turn).shifts > 0
       and (any peg in @pegs { peg.letter == letter and not @is_outer(peg) })
-      and (every peg in @pegs { peg.hole != to })
-      and every stretch in @band.stretches { is_left_of(stretch, to) }
+      and @is_open(to)
     :pass => every peg in @pegs { not @may_pull(peg) }
+  }
+}
+
+pub spec fn Game.allows_a_shift(self) -> Bool {
+  any peg in @pegs {
+    any to: Hole { @allows(:shift(peg.letter, to)) }
   }
 }
 
@@ -272,7 +308,10 @@ pub data Snap { prize: Halves, band: Band, exposed: List<Peg> }
 // Looks ahead to the pull of a peg, whoever's turn it is.
 pub fn Game.snap(self, letter: Char) -> Snap {
   require not @is_over()
+  proved require any peg in @pegs { peg.letter == letter }
   claim result.prize >= 0
+  claim terminates
+  claim never panics
 
   index = @index_of(letter) catch _ { panic("only a peg on the board has a prize") }
   var rest = copy @pegs

@@ -26,6 +26,8 @@ fn place(hole: Hole) -> Text { "({hole.x}, {hole.y})" }
 
 // Describes a legal move, given the game before it.
 pub fn move_report(game: Game, move: Move) -> Text {
+  proved require game.allows(move)
+
   mover = game.turn.title
   match move {
     :pull(letter) => {
