@@ -214,6 +214,17 @@ pub proof fn only_a_line_has_no_area(band: Band, holes: [Hole]) {
   }
 }
 
+// A loose bound, which is only there to rule out overflow in sums of areas.
+pub const area_limit = (columns * rows) * (columns * rows)
+
+pub proof fn area_is_limited(band: Band) {
+  require has_no_corner_twice(band.stretches)
+  claim band.area() <= area_limit
+
+  corners_run_out(band.stretches)
+  sum_bounds(band.stretches, stretch => shoelace(stretch), -columns * rows, columns * rows)
+}
+
 // What a band swept as it snapped in from a hole: the triangles between that hole and the stretches
 // that now face it.
 pub spec fn swept(band: Band, from: Hole) -> Int {

@@ -1,4 +1,5 @@
 // The computer's play: an alpha-beta search through the layers of pegs.
+import ./band { area_limit }
 import ./game { Game, Move }
 import ./grid { Halves, columns, rows }
 
@@ -19,8 +20,15 @@ const shortlist_size = 12
 // A move, and the lead that the player who makes it can expect.
 data Choice { move: Move, lead: Halves }
 
+spec fn are_legal(game: Game, choices: [Choice]) -> Bool {
+  every choice in choices { game.allows(choice.move) and choice.lead.abs() <= area_limit }
+}
+
 pub fn choose(game: Game, level: Level) -> Move {
   require not game.is_over()
+  claim game.allows(result)
+  claim terminates
+  claim never panics except ["deep recursion"]
 
   plain = best_of(game, plain_moves(game), level.depth)
   if not game.can_shift() { return plain.move }
@@ -32,6 +40,9 @@ pub fn choose(game: Game, level: Level) -> Move {
 // higher if the rival can answer in kind, which the search doesn't foresee, and it falls to nothing
 // as the inner pegs run out. The numbers come from self-play.
 fn price_of_shift(game: Game, level: Level) -> Halves {
+  proved require game.allows_a_shift()
+  claim result.abs() <= level.caution * area_limit
+
   (mine, rivals) = (game.player(game.turn).shifts, game.player(game.turn.rival()).shifts)
   share = game.band.area() / if mine > rivals { 10 } else { 4 }
   price = share * min(game.inner_pegs().size - 1, 4) / 4
@@ -40,10 +51,17 @@ fn price_of_shift(game: Game, level: Level) -> Halves {
 
 // There may be hundreds of shifts, so a shallow search picks the few that get a deep one.
 fn promising_shifts(game: Game, depth: Int) -> List<Move> {
+  proved require game.band.area() != 0, game.allows_a_shift(), depth >= 0
+  claim not result.is_empty() and every move in result { game.allows(move) }
+
   holes = game.open_holes()
   var choices = List<Choice>()
-  for peg in game.inner_pegs() {
-    for hole in holes {
+  for peg_index, peg in game.inner_pegs() {
+    invariant are_legal(game, choices) and (peg_index == 0 or not choices.is_empty())
+
+    for hole_index, hole in holes {
+      invariant are_legal(game, choices) and (hole_index == 0 or not choices.is_empty())
+
       choices.push(best_of(game, [:shift(peg.letter, hole)], min(depth, shortlist_depth)))
     }
   }
@@ -54,17 +72,23 @@ fn promising_shifts(game: Game, depth: Int) -> List<Move> {
 
 // The pulls, or else the pass.
 fn plain_moves(game: Game) -> List<Move> {
+  claim not result.is_empty() and every move in result { game.allows(move) }
+
   pulls: List<Move> = game.outer_pegs(game.turn).map(peg => Move.pull(peg.letter))
   if pulls.is_empty() { [:pass] } else { pulls }
 }
 
 fn after(game: Game, move: Move) -> Game {
+  proved require game.band.area() != 0, game.allows(move)
+
   game.after(move) catch _ { panic("the search tried an illegal move") }
 }
 
 // Of moves that are equally good, returns the first.
 fn best_of(game: Game, moves: [Move], depth: Int) -> Choice {
   require not moves.is_empty()
+  proved require game.band.area() != 0, depth >= 0, every move in moves { game.allows(move) }
+  claim moves.has(result.move) and result.lead.abs() <= area_limit
 
   var best = Choice { move: moves[0], lead: -beyond_any_lead }
   for move in moves {
@@ -78,6 +102,9 @@ fn best_of(game: Game, moves: [Move], depth: Int) -> Choice {
 // The lead of the player to move after `depth` more turns, if both pull their best and neither
 // shifts. A result that isn't between `floor` and `ceiling` is only a bound.
 fn search(game: Game, depth: Int, floor: Halves, ceiling: Halves) -> Halves {
+  proved require floor > Int.min_value(), ceiling > Int.min_value()
+  claim result.abs() <= max(area_limit, max(floor.abs(), ceiling.abs()))
+
   if depth <= 0 or game.is_over() { return game.lead(game.turn) }
 
   // Trying the largest prizes first rules out the most.

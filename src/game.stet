@@ -1,7 +1,7 @@
 // The rules. Only this module can change a Game, and only by `play`.
 import ./band {
-  Band, are_in_line, only_a_line_has_no_area, area_is_exact, is_hull, is_left_of, is_on,
-  loses_what_it_sweeps, swept, wrap,
+  Band, are_in_line, only_a_line_has_no_area, area_is_exact, area_is_limited, area_limit, is_hull,
+  is_left_of, is_on, loses_what_it_sweeps, swept, wrap,
 }
 import ./grid { Halves, Hole, all_holes }
 
@@ -44,6 +44,7 @@ pub type Game {
   claim @red.score + @blue.score + @band.area() == @starting_area
   claim are_distinct(@pegs)
   claim @red.score >= 0 and @blue.score >= 0 and @band.area() >= 0
+  claim @starting_area <= area_limit
 
 spec fn are_distinct(pegs: [Peg]) -> Bool {
   every i in 0..pegs.size {
@@ -67,6 +68,7 @@ pub fn Game.new(take pegs: List<Peg>, shifts: Size) -> Game {
 
   band = band_around(pegs)
   proof area_is_exact(band, pegs.map(peg => peg.hole), pegs[0].hole)
+  proof area_is_limited(band)
   player = Player { shifts }
   Game { starting_area: band.area(), pegs, band, red: player, blue: player, turn: :red }
 }
