@@ -42,9 +42,14 @@ fn Style.paint(self, text: Str, ink: Ink) -> Text {
 }
 
 data Cell { mark: Char, ink: Ink }
+
 type Canvas { cells: List<Cell?> = List.filled(width * height, none) }
+  claim @cells.size == width * height
 
 fn Canvas.put(edit self, column: Int, line: Int, mark: Char, ink: Ink) {
+  // Nothing is drawn off the edge, where it would wrap onto another line.
+  proved require 0 <= column < width, 0 <= line < height
+
   @cells[line * width + column] = Cell { mark, ink }
 }
 
@@ -63,6 +68,10 @@ fn Canvas.line(self, line: Int, style: Style) -> Text {
 
 // The whole number nearest to the point that's `step` of `steps` along the way.
 fn part_way(from: Int, to: Int, step: Int, steps: Int) -> Int {
+  proved require 0 <= step < steps
+  claim min(from, to) <= result <= max(from, to)
+  claim 2 * ((result - from) * steps - (to - from) * step).abs() <= steps
+
   from + (2 * (to - from) * step + steps).floor_div(2 * steps)
 }
 

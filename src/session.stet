@@ -44,6 +44,21 @@ pub fn Session.prompt(self) -> Text { wording.prompt(@game) }
 
 // Plays the turn if there's nobody to ask, and otherwise returns none.
 pub fn Session.play_unasked(edit self) -> List<Text>? {
+  proved require @game.band.area() != 0
+  spec before = old self
+
+  // Nothing is played for a person, apart from a pass when there's no other move.
+  claim (result is none)
+    == (before.seat(before.game.turn) == :human and not before.game.must_pass())
+  claim if result is none { self == before }
+  claim if result is not none {
+    any move: Move { before.game.after(move) returns next and @game == next }
+  }
+
+  claim @past == before.past
+  claim terminates
+  claim never panics except ["deep recursion"]
+
   move = if @game.must_pass() {
     Move.pass
   } else {
@@ -54,6 +69,10 @@ pub fn Session.play_unasked(edit self) -> List<Text>? {
 }
 
 pub fn Session.respond(edit self, line: Str) -> List<Text> {
+  proved require @game.band.area() != 0
+  claim terminates
+  claim never panics except ["deep recursion"]
+
   @obey(command.parse(line)) catch e {
     match e {
       Mistake(reason) => [wording.mistake(reason)]
@@ -63,11 +82,29 @@ pub fn Session.respond(edit self, line: Str) -> List<Text> {
 }
 
 fn Session.obey(edit self, order: Command) -> List<Text> {
+  proved require @game.band.area() != 0
+  spec before = old self
+
+  claim if fails { self == before }
+  claim if order is :play(move) {
+    succeeds == before.game.allows(move)
+      and if succeeds {
+        @game == before.game.after(move) and @past == before.past + [before.game]
+      }
+  }
+
+  claim if order is :undo {
+    succeeds
+      and if before.past.is_empty() { self == before } else { @past + [@game] == before.past }
+  }
+
+  claim if order is :peek(_) | :hint | :show | :help { self == before }
+
   match order {
     :play(move) => {
-      before = copy @game
+      position = copy @game
       lines = @play(move)
-      @past.push(before)
+      @past.push(position)
       lines
     }
     :peek(move) => @peek(move)
