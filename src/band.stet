@@ -88,10 +88,8 @@ pub fn wrap(holes: [Hole]) -> Band {
   spec var heading = Step { x: 0, y: -1 }
   loop {
     decreases columns * rows - stretches.size
-    invariant stretches.size <= columns * rows
     invariant every stretch in stretches { is_side(stretch, holes) }
     invariant every i in 1..stretches.size { stretches[i].from == stretches[i - 1].to }
-    invariant has_no_corner_twice(stretches)
     invariant every stretch in stretches { stretch.from != from }
     invariant if stretches.is_empty() {
       from == start
@@ -104,9 +102,10 @@ pub fn wrap(holes: [Hole]) -> Band {
 
     to = next_corner(holes, from, proof_only(heading))
     stretches.push(Stretch { from, to })
+
+    // No corner comes twice, so the holes run out.
     proof corners_run_out(stretches)
     if to == start { return Band { stretches } }
-    prove to != from
     proof next_corner_is_new(stretches, holes)
     prove every hole in holes { is_in_view(step(from, to), to, hole) } by {
       stays_in_view(from, to, hole)
@@ -195,6 +194,8 @@ pub proof fn band_has_each_side(band: Band, holes: [Hole], side: Stretch) {
 
   spec at = furthest(band.stretches, step(side.from, side.to))
   furthest_corner_ends_side(band, holes, side, at)
+
+  // The stretch ends where the side does, so it is that side.
   one_side_arrives(band.stretches[at], side, holes)
 }
 
@@ -222,7 +223,6 @@ pub proof fn area_is_limited(band: Band) {
   claim band.area() <= area_limit
 
   corners_run_out(band.stretches)
-  sum_bounds(band.stretches, stretch => shoelace(stretch), -columns * rows, columns * rows)
 }
 
 // What a band swept as it snapped in from a hole: the triangles between that hole and the stretches

@@ -59,9 +59,7 @@ fn promising_shifts(game: Game, depth: Int) -> List<Move> {
   for peg_index, peg in game.inner_pegs() {
     invariant are_legal(game, choices) and (peg_index == 0 or not choices.is_empty())
 
-    for hole_index, hole in holes {
-      invariant are_legal(game, choices) and (hole_index == 0 or not choices.is_empty())
-
+    for hole in holes {
       choices.push(best_of(game, [:shift(peg.letter, hole)], min(depth, shortlist_depth)))
     }
   }

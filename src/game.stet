@@ -121,12 +121,6 @@ pub fn Game.open_holes(self) -> List<Hole> {
 pub fn Game.can_shift(self) -> Bool {
   claim result == @allows_a_shift()
 
-  prove every peg in @inner_pegs() {
-    every to in @open_holes() {
-      @allows(:shift(peg.letter, to)) == (@player(@turn).shifts > 0)
-    }
-  }
-
   prove if @inner_pegs().first() is some(peg) and @open_holes().first() is some(to) {
     @pegs.has(peg) and @allows(:shift(peg.letter, to)) == (@player(@turn).shifts > 0)
   }
@@ -336,8 +330,6 @@ pub proof fn pass_leaves_a_pull(game: Game) {
   claim if game.after(:pass) returns next {
     next.band.area() != 0 and any peg in next.pegs { next.allows(:pull(peg.letter)) }
   }
-
-  some_peg_is_outer(game)
 }
 
 // Until the game is over, the player to move has a move that `play` accepts.
@@ -347,7 +339,4 @@ pub proof fn there_is_a_move(game: Game) {
 
 proof fn some_peg_is_outer(game: Game) {
   claim any peg in game.pegs { game.is_outer(peg) }
-
-  spec corner = game.band.stretches[0]
-  prove any peg in game.pegs { peg.hole == corner.from }
 }

@@ -17,16 +17,8 @@ pub fn all_holes() -> List<Hole> {
   claim every hole: Hole { result.has(hole) }
 
   var holes = List<Hole>()
-  for y in 1..rows + 1 {
-    invariant every hole: Hole { hole.y >= y or holes.has(hole) }
-
-    for x in 1..columns + 1 {
-      invariant every hole: Hole {
-        hole.y > y or (hole.y == y and hole.x >= x) or holes.has(hole)
-      }
-
-      holes.push(Hole { x, y })
-    }
+  for y in 1..=rows {
+    for x in 1..=columns { holes.push(Hole { x, y }) }
   }
 
   holes

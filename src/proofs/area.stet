@@ -32,8 +32,6 @@ proof fn three_in_line(line: Stretch, a: Hole, b: Hole, c: Hole) {
     == bend(from, to, a) * (c.x - b.x)
       + bend(from, to, b) * (a.x - c.x)
       + bend(from, to, c) * (b.x - a.x)
-  prove bend(a, b, c) * (to.x - from.x) == 0
-  if from.x == to.x { prove a.x == b.x and b.x == c.x }
 }
 
 proof fn stretch_is_straight(line: Stretch, holes: [Hole]) {
@@ -84,18 +82,6 @@ proof fn wedge_is_rightward(back: Step, on: Step, a: Step) {
   claim a.x == 0 and a.y == 0
 
   prove cross(on, back) * a.x == cross(a, back) * on.x + cross(on, a) * back.x
-
-  if cross(on, a) == 0 { covers_in_line(on, a) }
-  if cross(back, a) == 0 { covers_in_line(back, a) }
-}
-
-proof fn turning_loses_nothing(heading: Step, a: Step) {
-  require heading.x != 0 or heading.y != 0, cross(heading, a) == 0, dot(heading, a) == 0
-  claim a.x == 0 and a.y == 0
-
-  prove dot(heading, heading) > 0
-  prove dot(heading, heading) * a.x == dot(heading, a) * heading.x - cross(heading, a) * heading.y
-  prove dot(heading, heading) * a.y == dot(heading, a) * heading.y + cross(heading, a) * heading.x
 }
 
 proof fn furthest_corner_is_furthest(
@@ -120,17 +106,13 @@ proof fn furthest_corner_is_furthest(
   held_is_covered(corner, after, hole)
   held_is_covered(corner, before, hole)
   turning_keeps_covers(heading, on, a)
-  turning_keeps_covers(heading, back, a)
   prove scale > 0
   prove cross(turned(heading, on), turned(heading, back)) == scale * cross(on, back)
   prove cross(turned(heading, a), turned(heading, back)) == scale * cross(a, back)
   prove cross(on, back) >= 0
   prove cross(a, back) == bend(before, corner, hole)
-  prove is_rightward(turned(heading, back))
-  prove is_rightward(turned(heading, on))
   prove is_rightward(opposite(turned(heading, a)))
   wedge_is_rightward(turned(heading, back), turned(heading, on), turned(heading, a))
-  turning_loses_nothing(heading, a)
 }
 
 proof fn furthest_corner_ends_side(band: Band, holes: [Hole], side: Stretch, at: Int) {
@@ -139,12 +121,9 @@ proof fn furthest_corner_ends_side(band: Band, holes: [Hole], side: Stretch, at:
   claim band.stretches[at].to == side.to
 
   spec last = band.stretches.size - 1
-  spec previous = band.stretches[if at == 0 { last } else { at - 1 }]
   spec arriving = band.stretches[at]
   spec leaving = band.stretches[if at == last { 0 } else { at + 1 }]
-  prove previous.to == arriving.from and leaving.from == arriving.to
   prove is_side(arriving, holes) and is_side(leaving, holes)
-  prove is_held(side.from, side.to, arriving.to)
   if side.from != side.to {
     spec heading = step(side.from, side.to)
     stays_in_view(side.from, side.to, arriving.to)

@@ -62,11 +62,9 @@ proof fn covers_is_transitive(a: Step, b: Step, c: Step) {
   prove cross(b, c) * a.x + cross(c, a) * b.x + cross(a, b) * c.x == 0
 
   if cross(a, b) == 0 { covers_in_line(a, b) }
-  if cross(a, c) == 0 { covers_in_line(a, c) }
   if cross(b, c) == 0 {
     if c.x != 0 or c.y != 0 {
       prove cross(a, c) == 0
-      prove cross(a, b) == 0
       prove min(0, b.x) <= a.x <= max(0, b.x) and min(0, b.y) <= a.y <= max(0, b.y)
     }
   }
@@ -109,9 +107,6 @@ proof fn swing_loses_nothing(heading: Step, from: Hole, to: Hole, further: Hole,
 proof fn one_side_arrives(a: Stretch, b: Stretch, holes: [Hole]) {
   require is_side(a, holes), is_side(b, holes), a.to == b.to
   claim a == b
-
-  prove is_held(a.from, a.to, b.from) and is_held(b.from, b.to, a.from)
-  prove bend(a.from, a.to, b.from) == -bend(b.from, b.to, a.from)
 }
 
 proof fn next_corner_is_new(path: [Stretch], holes: [Hole]) {

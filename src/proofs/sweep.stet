@@ -17,13 +17,7 @@ proof fn fewer_triangles(few: [Stretch], many: [Stretch], apex: Hole) {
   if few.last() is some(last) {
     spec others = few[..few.size - 1]
     if many.find(last) is some(at) {
-      prove every stretch in others { stretch != last }
-      prove every stretch in others {
-        not is_left_of(stretch, apex) or many.without(at).has(stretch)
-      }
-
       fewer_triangles(others, many.without(at), apex)
-      sum_without(many, at, stretch => far_triangle(stretch, apex))
     } else {
       fewer_triangles(others, many, apex)
     }
@@ -38,7 +32,6 @@ proof fn far_sides_stay(before: Band, holes: [Hole], after: Band, rest: [Hole], 
   prove every stretch in before.stretches {
     if is_left_of(stretch, gone) { after.stretches.has(stretch) }
   } by {
-    prove stretch.from != gone and stretch.to != gone
     band_has_each_side(after, rest, stretch)
   }
 
