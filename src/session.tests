@@ -164,3 +164,10 @@ test "a session agrees with a plain stack of positions" (
 
   expect session.game == game
 }
+
+test "every diagram in a colored session is colored" {
+  var session = Session(square(), style: :colored)
+  for line in ["show", "peek b", "b", "undo"] {
+    expect session.respond(line).any(printed => printed.contains("\u{1b}[1;91mA"))
+  }
+}
