@@ -5,6 +5,7 @@
 - **Is a hole under the band "inside" it?** Taken as no: a shifted peg may not touch the band.
 - **What if the band touches none of your pegs?** You may shift, or else pass. Nobody who can pull may pass.
 - **When does the game end?** When the band encloses no area. The higher score wins, and equal scores draw.
+- **How scarce must shifts be?** `--shifts` has no practical limit. Two computers can spend every shift undoing each other's, so with a huge number their game, though finite, won't end in any useful time.
 
 ## Rules that must always hold
 1. The band is the convex hull of the pegs that remain.

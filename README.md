@@ -46,15 +46,24 @@ Each color is played by `human`, or by the computer at `easy` (takes the biggest
 
 ## What's proved, and what's tested
 
-Proved, for every position and every call that returns:
-- The band is the convex hull of the remaining pegs, and no two pegs share a hole or a letter.
-- While area remains, you can pull exactly those pegs of yours that the band touches, straight stretches included. You can pass exactly when there are none, and your rival then has a pull.
-- A pull removes only that peg, and scores the area that the band loses, which is the prize worked out for it beforehand. Both scores plus the area still enclosed equal the starting area.
-- A shift moves only one inner peg, to a free hole strictly inside the band. It costs one shift, and changes neither the band nor the scores.
-- A refused move changes nothing.
+Proved, for every position:
+- **The band** is the convex hull of the remaining pegs: it has each side of the hull once, and nothing else. No two pegs share a hole or a letter.
+- **Areas are exact.** Join any peg to each side of the band, and the triangles add up to the band's area, in whole half squares. It's zero just when the pegs are all in line, and that's when the game is over.
+- **Pulls and passes.** While area remains, you can pull exactly those pegs of yours that the band touches, straight stretches included. You can pass exactly when there are none, and your rival then has a pull.
+- **Scores.** A pull removes only that peg, and scores the area that the band loses. That equals the triangles between the peg and the new band, and the prize worked out for it beforehand. No prize or score is negative. Both scores plus the area still enclosed equal the starting area.
+- **Shifts.** While area remains and you have a shift left, you can move any inner peg to any free hole strictly inside the band, and make no other shift. It costs one shift, and changes neither the band, the scores nor any other peg.
+- **Every game ends.** Until then there's always a legal move, and a game can't last more than two turns for each peg and each shift, plus one. Turns that are taken back don't count.
+- **Commands.** A refused move changes nothing, and nor do `peek`, `hint`, `show` and `help`. `undo` restores the position before the last move that was typed, as often as there are such moves.
+- **The computer** always finds a legal move. A person is passed over only when passing is the one legal move.
+- **No crash or hang in play.** Answering any typed line, or playing an unasked turn, ends without a panic. That includes drawing the diagram.
+
+Where the proofs stop:
+- They take the cross product as the area of one triangle, and take it as known that those triangles tile a convex shape. Tests compare the total with a count of holes, by Pick's theorem.
+- They're about positions, and commands that have been read. Reading a line as the right command, and printing the right text, are only tested.
+- They assume that memory lasts, and that the stack holds the computer's search, which goes 10 turns deep. They rely on what the standard library claims, including an unproved claim about its sort.
 
 Only tested:
-- That the formula for the band's area is right, and that a prize is never negative. It uses whole numbers of half squares, and is compared with a count of holes by Pick's theorem.
-- That games end, that wrapping the band ends, and that nothing panics.
-- The diagram, the commands, undo, the automatic pass and the deal. test/referee.py plays the built program, and checks the pegs, prizes and scores on each diagram with geometry of its own.
-- The computer's search, against a plain minimax, and its levels, against each other. Each move that it makes is checked at run time by the same rules as yours.
+- **The diagram.** The marks of the band, the dots and the shading are compared with a slow model of the hull. test/referee.py plays the built program, and checks the pegs, dots, prizes, scores, shifts, turns and prompts with rules and geometry of its own.
+- **The options and the commands:** their spelling, their messages, which seat plays each color and at what level, the level of `hint`, and color on a terminal. Reading the input and the loop around the turns aren't proved either.
+- **The deal:** that it ends, shares the pegs evenly, and checks the balance as NOTES.md says. That its pegs have different holes and letters is also checked at run time.
+- **How well the computer plays.** Its search is compared with a plain minimax, and its levels with each other.
