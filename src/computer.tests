@@ -99,6 +99,25 @@ test "a shift is kept when it would gain nothing" {
   expect choose(game, each(Level.all)) is :pull(_)
 }
 
+// The final lead of the player to move, who plays at the hard level against a rival who does too.
+fn lead_when_played_out(take game: Game) -> Halves {
+  mover = game.turn
+  while not game.is_over() { game.play(choose(game, :hard)) }
+  game.lead(mover)
+}
+
+test "a winning shift is found, though other shifts look better at first" {
+  red = [('A', 8, 7), ('B', 7, 6), ('C', 12, 6), ('D', 3, 3)]
+  start = board(red + [('n', 2, 4), ('o', 11, 4), ('p', 6, 3), ('q', 5, 1)])
+  expect lead_when_played_out(start.after(:shift('B', Hole { x: 6, y: 2 }))) == 9
+}
+
+test "a shift that wins the game is spent, however little it gains" {
+  red = [('A', 8, 8), ('B', 6, 4), ('C', 12, 3), ('D', 5, 2)]
+  start = board(red + [('n', 1, 6), ('o', 8, 6), ('p', 1, 4), ('q', 4, 1)])
+  expect lead_when_played_out(start.after(:shift('B', Hole { x: 4, y: 2 }))) == 1
+}
+
 test "every level finishes any game with legal moves" (
   first: Hole,
   others: [(Hole, Bool); 7],
