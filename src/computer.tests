@@ -2,7 +2,7 @@ import random
 import ./boards { board, scatter }
 import ./deal
 import ./game { Color }
-import ./grid { Hole }
+import ./grid { Hole, all_holes }
 
 // Tries every line of pulls, with no pruning.
 fn minimax(game: Game, depth: Int) -> Halves {
@@ -116,6 +116,38 @@ test "a shift that wins the game is spent, however little it gains" {
   red = [('A', 8, 8), ('B', 6, 4), ('C', 12, 3), ('D', 5, 2)]
   start = board(red + [('n', 1, 6), ('o', 8, 6), ('p', 1, 4), ('q', 4, 1)])
   expect lead_when_played_out(start.after(:shift('B', Hole { x: 4, y: 2 }))) == 1
+}
+
+// Whether the best pulls win (1), draw (0) or lose (-1) for the player to move.
+fn result_of_pulls(game: Game) -> Int { search(game, depth: 100, floor: -1, ceiling: 1).sign() }
+
+// The best result of any legal move, if only pulls follow it.
+fn sure_result(game: Game) -> Int {
+  var best = result_of_pulls(game)
+  for peg in game.pegs {
+    for hole in all_holes() {
+      next = game.after(:shift(peg.letter, hole)) catch _ { continue }
+      best = max(best, -result_of_pulls(next))
+      if best == 1 { return best }
+    }
+  }
+
+  best
+}
+
+test "once its rival is out of shifts, hard gives up no sure win or draw in an endgame" {
+  set_time_limit(120s)
+  pegs_left = each(7, 8, 10, 11)
+  for seed in 0..200 {
+    var rng = random.new(seed)
+    pegs = deal.scatter(edit rng, (pegs_left + 1) / 2)
+    var game = Game.new(pegs[..pegs_left], shifts: 1)
+    if not game.can_shift() { continue }
+    game.play(:shift(game.inner_pegs()[0].letter, game.open_holes()[0]))
+    result = sure_result(game)
+    expect -result_of_pulls(game.after(choose(game, :hard))) == result
+    expect lead_when_played_out(game).sign() >= result
+  }
 }
 
 test "every level finishes any game with legal moves" (
