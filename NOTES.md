@@ -24,6 +24,8 @@
 - The same `--board` and `--pegs` always give the same scatter. The outer pegs are shared evenly, and Blue gets an odd one.
 - The deal skips scatters that the best pulls would make lopsided. It allows a gap of 2 points, and half a point more for each scatter that it has skipped. It ignores shifts, and with more than 9 pegs a side it checks only the first 10 turns.
 - The computer considers its own shift on the current turn, and only pulls after that, so it doesn't foresee your shifts. `hint` gives the move of its hard level.
+- The hard level looks 10 turns ahead for just the 12 shifts that look best after 4. With 11 pegs or fewer on the board, it follows every pull and shift to the end of the game. The normal level does that with 5 or fewer.
+- The computer saves a shift that would gain little. But once it's searching to the end and you have no shifts left, it always spends one that turns a loss into a draw or a win, or a draw into a win.
 - `undo` goes back to before the last move that a person typed, and can be repeated.
 - Commands ignore case, and an empty line redraws the board. The end of the input acts as `quit`, which exits with 0.
 - Pegs are colored only on a terminal, and not if `NO_COLOR` is set.

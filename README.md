@@ -34,7 +34,7 @@ Build it with `stet build`, and then:
     tmp/main --red hard --blue human  # the computer moves first
     tmp/main --pegs 13 --shifts 3     # more pegs and shifts for each side
 
-Each color is played by `human`, or by the computer at `easy` (takes the biggest prize), `normal` (looks 4 turns ahead) or `hard` (10 turns).
+Each color is played by `human`, or by the computer at `easy` (takes the biggest prize), `normal` (looks 4 turns ahead) or `hard` (10 turns, and to the end of the game once 11 pegs are left).
 
 | Type | To |
 |-|-|
@@ -60,10 +60,10 @@ Proved, for every position:
 Where the proofs stop:
 - They take the cross product as the area of one triangle, and take it as known that those triangles tile a convex shape. Tests compare the total with a count of holes, by Pick's theorem.
 - They're about positions, and commands that have been read. Reading a line as the right command, and printing the right text, are only tested.
-- They assume that memory lasts, and that the stack holds the computer's search, which goes 10 turns deep. They rely on what the standard library claims, including an unproved claim about its sort.
+- They assume that memory lasts, and that the stack holds the computer's search, which goes at most 22 turns deep. They rely on what the standard library claims, including an unproved claim about its sort.
 
 Only tested:
 - **The diagram.** The marks of the band, the dots and the shading are compared with a slow model of the hull. test/referee.py plays the built program, and checks the pegs, dots, prizes, scores, shifts, turns and prompts with rules and geometry of its own.
 - **The options and the commands:** their spelling, their messages, which seat plays each color and at what level, the level of `hint`, and color on a terminal. Reading the input and the loop around the turns aren't proved either.
 - **The deal:** that it ends, shares the pegs evenly, and checks the balance as NOTES.md says. That its pegs have different holes and letters is also checked at run time.
-- **How well the computer plays.** Its search is compared with a plain minimax, and its levels with each other.
+- **How well the computer plays.** Its search is compared with a plain minimax, and its levels with each other. In endgames where its rival has no shifts left, `hard`'s move is compared with every legal one.

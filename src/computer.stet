@@ -20,19 +20,24 @@ const shortlist_size = 12
 // A move, and the lead that the player who makes it can expect.
 data Choice { move: Move, lead: Halves }
 
-spec fn are_legal(game: Game, choices: [Choice]) -> Bool {
-  every choice in choices { game.allows(choice.move) and choice.lead.abs() <= area_limit }
-}
-
 pub fn choose(game: Game, level: Level) -> Move {
   require not game.is_over()
   claim game.allows(result)
   claim terminates
   claim never panics except ["deep recursion"]
 
-  plain = best_of(game, plain_moves(game), level.depth)
+  // The last two pegs are never pulled, so a shift and all the pulls now fit in the level's depth.
+  // From here on, every move is searched to the end of the game, passes and all.
+  is_endgame = game.pegs.size <= level.depth + 1
+  depth = if is_endgame { 2 * game.pegs.size } else { level.depth }
+  plain = best_of(game, plain_moves(game), depth)
   if not game.can_shift() { return plain.move }
-  shift = best_of(game, promising_shifts(game, level.depth), level.depth)
+  shifts = if is_endgame { all_shifts(game) } else { promising_shifts(game, depth) }
+  shift = best_of(game, shifts, depth)
+
+  // A shift that's sure to win the game, or to save it, is worth any price.
+  is_sure = is_endgame and game.player(game.turn.rival()).shifts == 0
+  if is_sure and shift.lead.sign() > plain.lead.sign() { return shift.move }
   if shift.lead > plain.lead + price_of_shift(game, level) { shift.move } else { plain.move }
 }
 
@@ -54,18 +59,22 @@ fn promising_shifts(game: Game, depth: Int) -> List<Move> {
   proved require game.band.area() != 0, game.allows_a_shift(), depth >= 0
   claim not result.is_empty() and every move in result { game.allows(move) }
 
-  holes = game.open_holes()
-  var choices = List<Choice>()
-  for peg_index, peg in game.inner_pegs() {
-    invariant are_legal(game, choices) and (peg_index == 0 or not choices.is_empty())
-
-    for hole in holes {
-      choices.push(best_of(game, [:shift(peg.letter, hole)], min(depth, shortlist_depth)))
-    }
-  }
-
+  var choices = all_shifts(game).map(move => best_of(game, [move], min(depth, shortlist_depth)))
   choices.sort_by(choice => -choice.lead)
   choices.first_items(shortlist_size).map(choice => choice.move)
+}
+
+fn all_shifts(game: Game) -> List<Move> {
+  proved require game.allows_a_shift()
+  claim not result.is_empty() and every move in result { game.allows(move) }
+
+  holes = game.open_holes()
+  var moves = List<Move>()
+  for peg in game.inner_pegs() {
+    for hole in holes { moves.push(:shift(peg.letter, hole)) }
+  }
+
+  moves
 }
 
 // The pulls, or else the pass.
