@@ -104,6 +104,15 @@ test "undo can be repeated, back to the start" {
   expect session.respond("undo") == ["There's no move to take back."]
 }
 
+test "between two people, undo takes back just the last move, as the help says" {
+  var session = Session(square())
+  for line in ["c", "n"] { _ = session.respond(line) }
+  expect session.respond("undo")[1] == "Blue takes back a move."
+  expect session.game == square().after(:pull('C'))
+  expect session.respond("help")
+    .has("  undo          take back the last move typed, and any reply by the computer")
+}
+
 test "show and help change nothing" {
   var session = Session(square())
   expect session.respond(each("show", "")) == diagram.draw(square())
