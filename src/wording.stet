@@ -14,7 +14,7 @@ pub const help = """
     pass          give up your turn, if you have nothing to pull
     peek A        see what a pull would do, or a shift, as in "peek shift C 5 4"
     hint          ask the computer what it would play
-    undo          take back your last move, and any reply to it
+    undo          take back the last move typed, and any reply by the computer
     show          draw the board again
     help          show this
     quit          leave the game
