@@ -50,7 +50,8 @@ Proved, for every position:
 - **The band** is the convex hull of the remaining pegs: it has each side of the hull once, and nothing else. No two pegs share a hole or a letter.
 - **Areas are exact.** Join any peg to each side of the band, and the triangles add up to the band's area, in whole half squares. It's zero just when the pegs are all in line, and that's when the game is over.
 - **Pulls and passes.** While area remains, you can pull exactly those pegs of yours that the band touches, straight stretches included. You can pass exactly when there are none, and your rival then has a pull.
-- **Scores.** A pull removes only that peg, and scores the area that the band loses. That equals the triangles between the peg and the new band, and the prize worked out for it beforehand. No prize or score is negative. Both scores plus the area still enclosed equal the starting area.
+- **Scores.** A pull removes only that peg, and scores the area that the band loses. That equals the triangles between the peg and the new band. No score is negative. Both scores plus the area still enclosed equal the starting area.
+- **Prizes.** The prize worked out for a peg, yours or your rival's, is the area that the band would sweep without it, and is what pulling it now scores. The pegs that it exposes are just those that the band would newly touch.
 - **Shifts.** While area remains and you have a shift left, you can move any inner peg to any free hole strictly inside the band, and make no other shift. It costs one shift, and changes neither the band, the scores nor any other peg.
 - **Every game ends.** Until then there's always a legal move, and a game can't last more than two turns for each peg and each shift, plus one. Turns that are taken back don't count.
 - **Commands.** A refused move changes nothing, and nor do `peek`, `hint`, `show` and `help`. `undo` restores the position before the last move that was typed, as often as there are such moves.

@@ -306,6 +306,22 @@ pub fn Game.snap(self, letter: Char) -> Snap {
   require not @is_over()
   proved require any peg in @pegs { peg.letter == letter }
   claim result.prize >= 0
+
+  // This covers the rival's pegs too, whose prizes are shown though they can't be pulled yet.
+  claim any index, peg in @pegs {
+    peg.letter == letter
+      and is_hull(result.band, @pegs.without(index).map(other => other.hole))
+      and result.prize == swept(result.band, peg.hole)
+  }
+
+  claim every peg in result.exposed { @pegs.has(peg) }
+  claim every peg in @pegs {
+    result.exposed.has(peg)
+      == (peg.letter != letter
+        and not @is_outer(peg)
+        and any stretch in result.band.stretches { is_on(stretch, peg.hole) })
+  }
+
   claim terminates
   claim never panics
 
@@ -314,7 +330,17 @@ pub fn Game.snap(self, letter: Char) -> Snap {
   _ = rest.remove(index)
   band = band_around(rest)
   proof pull_sweeps(@band, @pegs, index, band)
+  prove every peg in @pegs { rest.has(peg) == (peg.letter != letter) }
   exposed = rest.filter(peg => band.touches(peg.hole) and not @band.touches(peg.hole))
+  prove every peg in @pegs {
+    exposed.has(peg) == (rest.has(peg) and band.touches(peg.hole) and not @band.touches(peg.hole))
+  }
+
+  prove every peg in @pegs { @band.touches(peg.hole) == @is_outer(peg) }
+  prove every peg in @pegs {
+    band.touches(peg.hole) == any stretch in band.stretches { is_on(stretch, peg.hole) }
+  }
+
   Snap { prize: @band.area() - band.area(), band, exposed }
 }
 
