@@ -54,13 +54,13 @@ Proved, for every position:
 - **Prizes.** The prize worked out for a peg, yours or your rival's, is the area that the band would sweep without it, and is what pulling it now scores. The pegs that it exposes are just those that the band would newly touch.
 - **Shifts.** While area remains and you have a shift left, you can move any inner peg to any free hole strictly inside the band, and make no other shift. It costs one shift, and changes neither the band, the scores nor any other peg.
 - **Every game ends.** Until then there's always a legal move, and a game can't last more than two turns for each peg and each shift, plus one. Turns that are taken back don't count.
-- **Commands.** A refused move changes nothing, and nor do `peek`, `hint`, `show` and `help`. `undo` restores the position before the last move that was typed, as often as there are such moves.
+- **Commands.** A refused move changes nothing, and nor do `peek`, `hint`, `show`, `help` or a line that isn't a command. Until the game is over, `undo` restores the position before the last move that was typed, as often as there are such moves. No command or turn changes who plays which color, and only `quit` leaves a game unfinished.
 - **The computer** always finds a legal move. A person is passed over only when passing is the one legal move.
-- **No crash or hang in play.** Answering any typed line, or playing an unasked turn, ends without a panic. That includes drawing the diagram.
+- **No crash or hang in play.** Answering any typed line, or playing an unasked turn, ends without a panic. That includes drawing the diagram and the prompt.
 
 Where the proofs stop:
 - They take the cross product as the area of one triangle, and take it as known that those triangles tile a convex shape. Tests compare the total with a count of holes, by Pick's theorem.
-- They're about positions, and commands that have been read. Reading a line as the right command, and printing the right text, are only tested.
+- They're about positions, and commands that have been read. Reading a line as the right command, and printing the right text, are only tested. So is naming the winner.
 - They assume that memory lasts, and that the stack holds the computer's search, which goes at most 22 turns deep. They rely on what the standard library claims, including an unproved claim about its sort.
 
 Only tested:

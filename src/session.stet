@@ -40,7 +40,13 @@ fn Session.seat(self, color: Color) -> Seat {
 
 pub fn Session.is_finished(self) -> Bool { @has_quit or @game.is_over() }
 pub fn Session.board(self) -> List<Text> { diagram.draw(@game, style: @style) }
-pub fn Session.prompt(self) -> Text { wording.prompt(@game) }
+
+pub fn Session.prompt(self) -> Text {
+  claim terminates
+  claim never panics
+
+  wording.prompt(@game)
+}
 
 // Plays the turn if there's nobody to ask, and otherwise returns none.
 pub fn Session.play_unasked(edit self) -> List<Text>? {
@@ -55,7 +61,7 @@ pub fn Session.play_unasked(edit self) -> List<Text>? {
     any move: Move { before.game.after(move) returns next and @game == next }
   }
 
-  claim @past == before.past
+  claim self == Session { ..before, game: @game }
   claim terminates
   claim never panics except ["deep recursion"]
 
@@ -68,8 +74,34 @@ pub fn Session.play_unasked(edit self) -> List<Text>? {
   @play(move) catch _ { panic("the computer's move was refused") }
 }
 
+// What each command does to a session. Nothing else changes, such as who plays which color.
+spec fn is_effect(order: Command, before: Session, after: Session) -> Bool {
+  match order {
+    :play(move) => if before.game.allows(move) {
+      before.game.after(move) returns game
+        and after == Session { ..before, game, past: before.past + [before.game] }
+    } else {
+      after == before
+    }
+    :undo => if before.past.is_empty() {
+      after == before
+    } else {
+      after.past + [after.game] == before.past
+        and after == Session { ..before, game: after.game, past: after.past }
+    }
+    :quit => after == Session { ..before, has_quit: true }
+    :peek(_) | :hint | :show | :help => after == before
+  }
+}
+
 pub fn Session.respond(edit self, line: Str) -> List<Text> {
   proved require @game.band.area() != 0
+  claim if command.parse(line) returns order {
+    is_effect(order, old self, self)
+  } else {
+    self == old self
+  }
+
   claim terminates
   claim never panics except ["deep recursion"]
 
@@ -86,19 +118,9 @@ fn Session.obey(edit self, order: Command) -> List<Text> {
   spec before = old self
 
   claim if fails { self == before }
-  claim if order is :play(move) {
-    succeeds == before.game.allows(move)
-      and if succeeds {
-        @game == before.game.after(move) and @past == before.past + [before.game]
-      }
-  }
-
-  claim if order is :undo {
-    succeeds
-      and if before.past.is_empty() { self == before } else { @past + [@game] == before.past }
-  }
-
-  claim if order is :peek(_) | :hint | :show | :help { self == before }
+  claim if order is :play(move) { succeeds == before.game.allows(move) }
+  claim if order is :undo { succeeds }
+  claim is_effect(order, before, self)
 
   match order {
     :play(move) => {
