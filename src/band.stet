@@ -89,6 +89,8 @@ pub fn wrap(holes: [Hole]) -> Band {
   loop {
     decreases columns * rows - stretches.size
     invariant every stretch in stretches { is_side(stretch, holes) }
+
+    // The stretches make one path, from `start` to `from`.
     invariant every i in 1..stretches.size { stretches[i].from == stretches[i - 1].to }
     invariant every stretch in stretches { stretch.from != from }
     invariant if stretches.is_empty() {
