@@ -5,7 +5,10 @@
 - **Is a hole under the band "inside" it?** Taken as no: a shifted peg may not touch the band.
 - **What if the band touches none of your pegs?** You may shift, or else pass. Nobody who can pull may pass.
 - **When does the game end?** When the band encloses no area. The higher score wins, and equal scores draw.
-- **How scarce must shifts be?** `--shifts` has no practical limit. Two computers can spend every shift undoing each other's, so with a huge number their game, though finite, won't end in any useful time.
+- **How scarce must shifts be?** `--shifts` has no practical limit. Two computers can spend every shift undoing each other's, so with a huge number their game, though finite, won't end in any useful time. The alternatives are a limit on `--shifts`, or a rule against undoing the last shift.
+- **Must a crowded board be fair?** Above 9 pegs a side, the deal checks only the first 10 turns, and the best pulls end about three times as far apart. `--board 4 --pegs 10` is lost by 21 points of 69. Checking the whole game would slow the start, and change what those board numbers deal.
+- **Should the computer foresee your shifts?** It doesn't, so you can often undo its shift or spoil its plan, and a hint isn't certain while the rival has one. Searching them too would make each turn much slower.
+- **Can the last move be taken back?** Not now: the program exits as soon as the game ends. The alternative is one more prompt after the result.
 
 ## Rules that must always hold
 1. The band is the convex hull of the pegs that remain.
