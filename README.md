@@ -34,7 +34,7 @@ Build it with `stet build`, and then:
     tmp/main --red hard --blue human  # the computer moves first
     tmp/main --pegs 13 --shifts 3     # more pegs and shifts for each side
 
-`--pegs` takes 2 to 13, and is 9 by default. Boards with more than 9 pegs a side can be lopsided, since the deal checks only their first 10 turns.
+`--pegs` takes 2 to 13, and is 9 by default. Boards with more than 9 pegs a side can be lopsided, since the deal checks only their first 10 turns. `--shifts` takes 0 to 5, and is 2 by default.
 
 Each color is played by `human`, or by the computer at `easy` (takes the biggest prize), `normal` (looks 4 turns ahead) or `hard` (10 turns, and to the end of the game once 11 pegs are left). No level foresees its rival's shifts. A hint is `hard`'s move, and is therefore no promise.
 

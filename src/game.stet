@@ -17,8 +17,12 @@ pub fn Color.rival(self) -> Color {
   }
 }
 
+// Shifts are scarce.
+pub const max_shifts = 5
+pub type ShiftCount = Int where 0 <= it <= max_shifts
+
 pub data Peg { letter: Char, color: Color, hole: Hole }
-pub data Player { score: Halves = 0, shifts: Size }
+pub data Player { score: Halves = 0, shifts: ShiftCount }
 pub type Move = pull(Char) | shift(Char, Hole) | pass
 
 pub type Refusal =
@@ -55,7 +59,7 @@ spec fn are_distinct(pegs: [Peg]) -> Bool {
 }
 
 // Red moves first.
-pub fn Game.new(take pegs: List<Peg>, shifts: Size) -> Game {
+pub fn Game.new(take pegs: List<Peg>, shifts: ShiftCount) -> Game {
   require not pegs.is_empty()
   require every i in 0..pegs.size {
     every j in 0..i {

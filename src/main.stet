@@ -3,15 +3,16 @@ import io
 import terminal
 import ./deal { PegCount, deal }
 import ./diagram { Style }
+import ./game { ShiftCount, max_shifts }
 import ./session { Seat, Session }
 
 // Pull a Peg: pull your pegs from a stretched rubber band, and score the area that it sweeps.
 data Options {
-  red: Seat = :human,    // who plays Red, and moves first
-  blue: Seat = :normal,  // who plays Blue
-  board: Int?,           // which board to play (default: a random one)
-  pegs: PegCount = 9,    // pegs of each color
-  shifts: Size = 2,      // shifts for each player
+  red: Seat = :human,      // who plays Red, and moves first
+  blue: Seat = :normal,    // who plays Blue
+  board: Int?,             // which board to play (default: a random one)
+  pegs: PegCount = 9,      // pegs of each color
+  shifts: ShiftCount = 2,  // shifts for each player
 }
 
 Options is cli.Cli {
@@ -20,6 +21,12 @@ Options is cli.Cli {
 
 // Short enough to remember, and to type in for a rematch.
 const random_boards = 100_000
+
+// std/cli leaves the range out for a value that isn't an Int, such as 2.5 or one of 20 digits.
+fn with_shift_range(take error: cli.Error) -> cli.Error {
+  if error.name != "--shifts" or error.reason is not :bad_number | :invalid { return error }
+  cli.invalid("pull-a-peg", "--shifts must be 0 to {max_shifts}")
+}
 
 fn print_lines(lines: [Text]) {
   for line in lines { Console.print(line) }
@@ -52,7 +59,7 @@ fn play(take session: Session) {
 }
 
 fn main() -> u8 {
-  options = cli.read<Options>("pull-a-peg") catch e { return cli.report(e) }
+  options = cli.read<Options>("pull-a-peg") catch e { return cli.report(with_shift_range(e)) }
   board = options.board else Random.below(random_boards)
   Console.print("Pull a Peg, board {board}. Type \"help\" for the rules.")
   game = deal(board, options.pegs, options.shifts)

@@ -30,6 +30,42 @@ test "a bad option is refused" with scenarios {
   })
 }
 
+test "--shifts refuses all but 0 to 5, and says so" with scenarios {
+  value = each("6", "2000", "-1", "2.5", "x", "99999999999999999999")
+  with_tool(() => {
+    run = run_command("{each("--board 11", "--board 1 --red normal")} --shifts {value}")
+    expect run.exit_code == 2 and run.stdout == ""
+    expect run.stderr == "pull-a-peg: --shifts must be 0 to 5 (see --help)\n"
+  })
+}
+
+test "another bad option isn't blamed on --shifts" with scenarios {
+  with_tool(() => {
+    run = run_command("--shifts 5 --pegs 14")
+    expect run.stderr == "pull-a-peg: --pegs must be 2 to 13 (see --help)\n"
+  })
+}
+
+test "--help gives the range of --shifts" with scenarios {
+  with_tool(() => {
+    expect run_command("--help").stdout.contains("shifts for each player (0 to 5) (2 by default)")
+  })
+}
+
+test "with --shifts 0, no shift is offered or allowed" with scenarios {
+  with_tool(() => {
+    run = run_command("--board 11 --shifts 0 --blue human", input: "shift F 9 5\n")
+    expect run.exit_code == 0 and run.stdout.count("(0 shifts left)") == 2
+    expect run.stdout.ends_with("""
+      Red to move: pull A C H I.
+      You have no shifts left.
+      Red to move: pull A C H I.
+      The game is left unfinished.
+
+      """)
+  })
+}
+
 test "two computers play to the end without any input" with scenarios {
   with_tool(() => {
     run = run_command("--board 7 --pegs 5 --red hard --blue easy")
@@ -69,7 +105,7 @@ test "board 11 is the one in the README" with scenarios {
 }
 
 test "the options choose the board, the pegs and the shifts" with scenarios {
-  (board, pegs, shifts) = each((-3, 2, 0), (5, 6, 3), (100_000, 13, 50))
+  (board, pegs, shifts) = each((-3, 2, 0), (5, 6, 3), (100_000, 13, 5))
   with_tool(() => {
     printed = run_command("--board {board} --pegs {pegs} --shifts {shifts}").stdout
     expect printed.contains(diagram.draw(deal(board, pegs, shifts)).join("\n"))
