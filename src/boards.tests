@@ -1,6 +1,7 @@
 // Boards for tests to share.
-import ./game { Game, Peg }
-import ./grid { Hole }
+import random
+import ./game { Game, Move, Peg, max_shifts }
+import ./grid { Hole, all_holes }
 
 // Capital letters are red, and small ones are blue. Each side has one shift.
 pub fn board(pegs: [(Char, Int, Int)]) -> Game {
@@ -38,4 +39,59 @@ pub fn scatter(first: Hole, others: [(Hole, Bool)]) -> Game {
   }
 
   Game.new(pegs, shifts: 2)
+}
+
+// Up to 26 pegs. Many stand along two walls behind a lone one in the corner, so its pull exposes
+// far more than a pull on a plain scatter would.
+fn walled(edit rng: random.Rng) -> Game {
+  (left, bottom) = (2 + rng.below(2), 2 + rng.below(2))
+  behind = all_holes().filter(hole => hole.x >= left and hole.y >= bottom)
+  walls = behind.filter(hole => hole.x == left or hole.y == bottom)
+  var holes: List<Hole> = [Hole { x: 1, y: 1 }]
+  holes.append(rng.sample(walls, walls.size - rng.below(6)))
+  holes.append(rng.sample(behind.filter(hole => not walls.has(hole)), 7))
+
+  var pegs = List<Peg>()
+  for index, letter in rng.sample("ABCDEFGHIJKLMnopqrstuvwxyz".char_list(), holes.size) {
+    pegs.push(Peg {
+      letter,
+      color: if letter is 'A'..='Z' { :red } else { :blue },
+      hole: holes[index],
+    })
+  }
+
+  Game.new(pegs, shifts: rng.below(max_shifts + 1))
+}
+
+fn random_move(edit rng: random.Rng, game: Game) -> Move {
+  if game.can_shift() and rng.below(4) == 0 {
+    (peg, hole) = (rng.sample(game.inner_pegs(), 1)[0], rng.sample(game.open_holes(), 1)[0])
+    return :shift(peg.letter, hole)
+  }
+
+  if rng.choice(game.outer_pegs(game.turn)) is some(peg) { :pull(peg.letter) } else { :pass }
+}
+
+// Every position of some random games on crowded boards, from the first to the last.
+pub fn crowded_positions() -> List<Game> {
+  var rng = random.new(0), positions = List<Game>()
+  for _ in 0..60 {
+    var game = walled(edit rng)
+    positions.push(game)
+    while not game.is_over() {
+      game.play(random_move(edit rng, game))
+      positions.push(game)
+    }
+  }
+
+  positions
+}
+
+test "the crowded positions have a pull that exposes each number of pegs up to 16" {
+  var counts = Set<Int>()
+  for game in crowded_positions().filter(it => not it.is_over()) {
+    for peg in game.pegs { counts.add(game.snap(peg.letter).exposed.size) }
+  }
+
+  for count in 0..=16 { expect counts.has(count) }
 }

@@ -1,4 +1,4 @@
-import ./boards { scatter, square }
+import ./boards { crowded_positions, scatter, square }
 import ./grid { Hole, all_holes }
 import ./model
 
@@ -219,4 +219,26 @@ test "each side's panel has its own score and shifts, whoever is to move" {
   lines = draw(game)
   expect lines.any(line => line.ends_with("Red: 0  (0 shifts left)"))
   expect lines.any(line => line.ends_with("Blue: {blue_score}  (1 shift left)"))
+}
+
+// For each prize in a plain diagram, its peg's letter and then the letters that are listed under
+// it.
+fn listed_pegs(lines: [Text]) -> List<List<Text>> {
+  var lists = List<List<Text>>()
+  for line in lines.filter(it => it.size > 49) {
+    words = line[49..].words().map(word => "{word}")
+    if words[0].size > 1 { continue }  // It isn't about a peg.
+    if words.any(word => word[0].is_digit()) { lists.push([]) }
+    lists[lists.size - 1].append(words.filter(word => word.size == 1 and word[0].is_letter()))
+  }
+
+  lists
+}
+
+test "each prize lists the pegs that its pull would expose, once each, and no others" {
+  for game in crowded_positions().filter(it => not it.is_over()) {
+    outer = model.outer(game.pegs).sorted_by(peg => Int(peg.color))
+    expect listed_pegs(draw(game))
+      == outer.map(peg => ["{peg.letter}"] + model.exposed(game.pegs, peg))
+  }
 }

@@ -1,4 +1,5 @@
 // A slow model of the band, which shares no geometry with the program and never finds a corner.
+import ./game { Peg }
 import ./grid { Halves, Hole, all_holes }
 
 pub type Place = outside | touching | inside
@@ -36,4 +37,18 @@ pub fn area(pegs: [Hole]) -> Halves {
   if lines.all(((a, b)) => pegs.all(peg => turn(a, b, peg) == 0)) { return 0 }
   places = all_holes().map(hole => place_among(pegs, lines, hole))
   2 * places.count(it => it == :inside) + places.count(it => it == :touching) - 2
+}
+
+pub fn outer(pegs: [Peg]) -> List<Peg> {
+  holes = pegs.map(peg => peg.hole)
+  lines = fences(holes)
+  pegs.filter(peg => place_among(holes, lines, peg.hole) == :touching)
+}
+
+// The letters of the pegs that the band would newly touch if one were pulled.
+pub fn exposed(pegs: [Peg], pulled: Peg) -> List<Text> {
+  before = outer(pegs)
+  outer(pegs.filter(peg => peg != pulled))
+    .filter(peg => not before.has(peg))
+    .map(peg => "{peg.letter}")
 }

@@ -45,6 +45,10 @@ def without(pegs, pulled):
     return {peg: hole for peg, hole in pegs.items() if peg != pulled}
 
 
+def exposed_by(pegs, pulled):
+    return sorted(touching(without(pegs, pulled)) - touching(pegs))
+
+
 def pulls(pegs, color):
     return sorted(peg for peg in touching(pegs) if peg.isupper() == (color == "Red"))
 
@@ -86,9 +90,8 @@ def check_diagram(diagram, pegs, scores, shifts):
     prizes = re.findall(r"^ +(\w) +([\d.]+)(?:  exposes (.*))?$", panel, re.M)
     assert {peg for peg, _, _ in prizes} == (touching(pegs) if enclosed else set())
     for peg, prize, exposed in prizes:
-        rest = without(pegs, peg)
-        assert Fraction(prize) == enclosed - area(rest)
-        assert set(exposed.split()) == touching(rest) - touching(pegs)
+        assert Fraction(prize) == enclosed - area(without(pegs, peg))
+        assert exposed.split() == exposed_by(pegs, peg)
 
 
 def choose(prompt, diagram, pegs, rng):
@@ -131,6 +134,8 @@ def play(board, options, shifts_each=2):
                 assert peg in pulls(pegs, mover)
                 prize = area(pegs) - area(without(pegs, peg))
                 assert Fraction(re.search(r"for (\d+(\.5)?)", line)[1]) == prize
+                exposed = line[:-1].partition(", and the band snaps onto ")[2]
+                assert exposed.split() == exposed_by(pegs, peg)
                 scores[mover] += prize
                 del pegs[peg]
             elif verb == "shifts":
