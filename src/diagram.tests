@@ -1,4 +1,5 @@
 import ./boards { crowded_positions, scatter, square }
+import ./game { ShiftCount }
 import ./grid { Hole, all_holes }
 import ./model
 
@@ -64,13 +65,17 @@ test "the area that a pull swept is shaded" {
     """
 }
 
+// What a terminal shows, without the escapes that color it.
+fn on_screen(text: Str) -> Text {
+  var bare = text.replace("\u{1b}[0m", "")
+  for ink in Ink.all { bare = bare.replace("\u{1b}[{ink.code}m", "") }
+  bare
+}
+
 test "color adds only escapes, and pegs get their own" {
   colored = draw(square(), style: :colored).join("\n")
   expect colored.contains("\u{1b}[1;91mD") and colored.contains("\u{1b}[1;94mp")
-
-  var bare = colored.replace("\u{1b}[0m", "")
-  for ink in Ink.all { bare = bare.replace("\u{1b}[{ink.code}m", "") }
-  expect bare == draw(square()).join("\n")
+  expect on_screen(colored) == draw(square()).join("\n")
 }
 
 test "the band has a mark for each slope" {
@@ -240,5 +245,31 @@ test "each prize lists the pegs that its pull would expose, once each, and no ot
     outer = model.outer(game.pegs).sorted_by(peg => Int(peg.color))
     expect listed_pegs(draw(game))
       == outer.map(peg => ["{peg.letter}"] + model.exposed(game.pegs, peg))
+  }
+}
+
+fn expect_no_wide_line(game: Game, style: Style) {
+  for line in draw(game, style: style) { expect on_screen(line).char_count() <= 79 }
+}
+
+test "no line of a crowded diagram is wider than 79 characters" {
+  style = each(Style.all)
+  for game in crowded_positions() { expect_no_wide_line(game, style) }
+}
+
+// Scores and prizes are widest when a few pegs enclose much of the board.
+test "no line is wider than 79 characters as a sparse board is cleared" (
+  first: Hole,
+  others: [(Hole, Bool); 6],
+  shifts: ShiftCount,
+  style: Style,
+) {
+  var game = Game.new(scatter(first, others).pegs, shifts)
+  expect_no_wide_line(game, style)
+  while not game.is_over() {
+    game.play(
+      if game.outer_pegs(game.turn).first() is some(peg) { :pull(peg.letter) } else { :pass }
+    )
+    expect_no_wide_line(game, style)
   }
 }

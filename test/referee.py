@@ -79,6 +79,7 @@ def read_marks(diagram, pattern):
 
 
 def check_diagram(diagram, pegs, scores, shifts):
+    assert all(len(line) <= 79 for line in diagram)
     assert dict(read_marks(diagram, "[A-Za-z]")) == pegs
     assert {hole for _, hole in read_marks(diagram, r"\.")} == open_holes(pegs)
     panel = "\n".join(line[PANEL_COLUMN:] for line in diagram)
@@ -160,3 +161,6 @@ for board in range(4):
     play(board, "--pegs 2 --blue human")
     play(board, "--red easy --blue human --shifts 5", shifts_each=5)
     play(board, "--pegs 13 --red hard --blue hard")
+
+# This board starts with a pull that exposes six pegs.
+play(335, "--pegs 13 --shifts 5 --blue human", shifts_each=5)
