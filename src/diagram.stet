@@ -12,6 +12,12 @@ const down = 2
 const width = across * (columns - 1) + 3
 const height = down * (rows - 1) + 1
 
+// With any more, a line of the diagram would pass 79 characters, and a terminal would fold it.
+const exposed_per_line = 5
+
+// Where a prize's list starts in the panel. A painted line can't be measured, as it has escapes.
+const list_indent = "  n 14.5  exposes ".size
+
 const shallow_marks: [Char; 3] = ['\'', '-', '_']
 
 fn column_of(hole: Hole) -> Int { across * (hole.x - 1) + 1 }
@@ -135,13 +141,19 @@ fn board(game: Game, swept_from: Band) -> Canvas {
 
 fn letter(peg: Peg, style: Style) -> Text { style.paint("{peg.letter}", ink_of(peg.color)) }
 
-fn prize_line(game: Game, peg: Peg, style: Style) -> Text {
+fn prize_lines(game: Game, peg: Peg, style: Style) -> List<Text> {
   proved require game.pegs.has(peg)
 
   snap = game.snap(peg.letter)
   prize = "  {letter(peg, style)} {area_text(snap.prize).pad_start(4)}"
-  if snap.exposed.is_empty() { return prize }
-  "{prize}  exposes {snap.exposed.map(exposed => letter(exposed, style)).join(" ")}"
+  if snap.exposed.is_empty() { return [prize] }
+  var lines = List<Text>()
+  for pegs in snap.exposed.chunks(exposed_per_line) {
+    start = if lines.is_empty() { "{prize}  exposes " } else { " ".repeat(list_indent) }
+    lines.push(start + pegs.map(exposed => letter(exposed, style)).join(" "))
+  }
+
+  lines
 }
 
 fn side_panel(game: Game, color: Color, style: Style) -> List<Text> {
@@ -152,7 +164,7 @@ fn side_panel(game: Game, color: Color, style: Style) -> List<Text> {
   if game.is_over() { return lines }
   outer = game.outer_pegs(color)
   if outer.is_empty() { lines.push("  nothing to pull") }
-  for peg in outer { lines.push(prize_line(game, peg, style)) }
+  for peg in outer { lines.append(prize_lines(game, peg, style)) }
   lines
 }
 

@@ -273,3 +273,33 @@ test "no line is wider than 79 characters as a sparse board is cleared" (
     expect_no_wide_line(game, style)
   }
 }
+
+test "a list goes five to a line, under its first peg" {
+  for game in crowded_positions().filter(it => not it.is_over()) {
+    right = draw(game).map(line => line.slice(52, line.size) else "")
+    for peg in model.outer(game.pegs) {
+      top = right.find_where(line => line.starts_with("  {peg.letter} ")) else panic("no prize")
+      exposed = model.exposed(game.pegs, peg)
+      if exposed.is_empty() { continue }
+      column = right[top].find_bytes("exposes ") else panic("no list")
+      for index, name in exposed {
+        expect right[top + index / 5][column + 8 + 2 * (index % 5)] == name[0]
+      }
+    }
+  }
+}
+
+test "in color, a long list has the same layout, and each peg keeps its color" {
+  for game in crowded_positions() {
+    (plain, colored) = (draw(game), draw(game, style: :colored).join("\n"))
+    expect on_screen(colored) == plain.join("\n")
+
+    // A peg is painted once on the board, and wherever the panel names it.
+    named = listed_pegs(plain).flat_map(list => list)
+    for peg in game.pegs {
+      code = if peg.color == :red { "1;91" } else { "1;94" }
+      expect colored.count("\u{1b}[{code}m{peg.letter}\u{1b}[0m")
+        == 1 + named.count(name => name == "{peg.letter}")
+    }
+  }
+}

@@ -243,3 +243,120 @@ test "a sixth exposed peg goes on the next line, and stays in the report" with s
       """
   })
 }
+
+test "a list of exactly five leaves no empty line" with scenarios {
+  with_tool(() => {
+    run = run_command("--board 24 --pegs 13 --blue human")
+    expect run.exit_code == 0
+    expect run.stdout == """
+      Pull a Peg, board 24. Type "help" for the rules.
+      9     [A]-______                                    In the band: 74.5 of 74.5
+             |        ''''''------______
+      8     |.   .   B   C   .   D   .  '.'''n--[o]       Red: 0  (2 shifts left)
+            |                                     \\         A  9.5  exposes B C D G n
+      7     |.   .   .   .   .   .   .   .   .   E\\         L  1.5
+            |                                      \\        M    0
+      6    | .   F   .   .   .   p   .   .   q   .  \\
+           |                                        \\     Blue: 0  (2 shifts left)
+      5    | G   .   r   s   .   .   t   u   .   .  [v]     o  1.5  exposes E n
+          |                                          |      v    2
+      4   |  w   H   .   .   .   .   .   .   .   x   |      y    9  exposes G w
+          |                                          |      z    4
+      3   |  .   .   .   .   .   .   I   .   .   .   |
+         |                                           |
+      2 [y]__._  .   .   .   .   J   K   .   .   .   |
+               ''''----____                          |
+      1                    ''''-[L]---------[M]-----[z]
+         1   2   3   4   5   6   7   8   9  10  11  12
+      Red to move: pull A L M, or shift.
+      The game is left unfinished.
+
+      """
+  })
+}
+
+test "the last prize's list runs on too" with scenarios {
+  with_tool(() => {
+    run = run_command("--board 335 --pegs 13 --blue human")
+    expect run.exit_code == 0
+    expect run.stdout == """
+      Pull a Peg, board 335. Type "help" for the rules.
+      9                                ____-[A]           In the band: 57 of 57
+                         ____-----'''''      |
+      8         [B]-'.'''C   D   .   n   o   .|           Red: 0  (2 shifts left)
+                 |                            |             A    6  exposes C D n o
+      7         |.   .   .   .   .   E   F   . |            B    7  exposes C r
+                |                              |
+      6         |.   .   .   G   .   .   p   . |          Blue: 0  (2 shifts left)
+                |                               |           t    1
+      5        | .   .   .   .   H   .   q   .  |           y  1.5  exposes x
+               |                                 |          z    7  exposes K L M r w
+      4        | r   .   s   .   I   .   .   .  [t]                         x
+              |                                  |
+      3       |  .   u   v   .   .   .   .   J   |
+              |                                  |
+      2       |  w   K   .   .   L   M   .___x_-[y]
+             |         ______------''''''
+      1     [z]--''''''
+         1   2   3   4   5   6   7   8   9  10  11  12
+      Red to move: pull A B, or shift.
+      The game is left unfinished.
+
+      """
+  })
+}
+
+test "shifts lengthen a list to ten and eleven, in a peek too" with scenarios {
+  shifts = "shift u 5 2\nshift v 6 2\nshift s 9 2\nshift G 3 3\n"
+  typed = shifts + "peek shift H 3 5\nshift H 3 5\npull z\n"
+  with_tool(() => {
+    run = run_command("--board 335 --pegs 13 --shifts 5 --blue human", input: typed)
+    expect run.exit_code == 0
+    expect run.stdout.contains("""
+      Blue shifts G to (3, 3).
+      9                                ____-[A]           In the band: 57 of 57
+                         ____-----'''''      |
+      8         [B]-'.'''C   D   .   n   o   .|           Red: 0  (3 shifts left)
+                 |                            |             A    6  exposes C D n o
+      7         |.   .   .   .   .   E   F   . |            B    7  exposes C r
+                |                              |
+      6         |.   .   .   .   .   .   p   . |          Blue: 0  (3 shifts left)
+                |                               |           t    1
+      5        | .   .   .   .   H   .   q   .  |           y  1.5  exposes x
+               |                                 |          z    7  exposes G K L M r
+      4        | r   .   .   .   I   .   .   .  [t]                         s u v w x
+              |                                  |
+      3       |  G   .   .   .   .   .   .   J   |
+              |                                  |
+      2       |  w   K   u   v   L   M   s___x_-[y]
+             |         ______------''''''
+      1     [z]--''''''
+         1   2   3   4   5   6   7   8   9  10  11  12
+      Red to move: pull A B, or shift.
+
+      If you shift H 3 5:
+      9                                ____-[A]           In the band: 57 of 57
+                         ____-----'''''      |
+      8         [B]-'.'''C   D   .   n   o   .|           Red: 0  (2 shifts left)
+                 |                            |             A    6  exposes C D n o
+      7         |.   .   .   .   .   E   F   . |            B  5.5  exposes C H
+                |                              |
+      6         |.   .   .   .   .   .   p   . |          Blue: 0  (3 shifts left)
+                |                               |           t    1
+      5        | H   .   .   .   .   .   q   .  |           y  1.5  exposes x
+               |                                 |          z    7  exposes G H K L M
+      4        | r   .   .   .   I   .   .   .  [t]                         r s u v w
+              |                                  |                          x
+      3       |  G   .   .   .   .   .   .   J   |
+              |                                  |
+      2       |  w   K   u   v   L   M   s___x_-[y]
+             |         ______------''''''
+      1     [z]--''''''
+         1   2   3   4   5   6   7   8   9  10  11  12
+      That was only a peek.
+      """)
+    expect run.stdout.contains(
+      "\nBlue pulls z for 7, and the band snaps onto G H K L M r s u v w x.\n"
+    )
+  })
+}

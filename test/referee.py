@@ -88,7 +88,7 @@ def check_diagram(diagram, pegs, scores, shifts):
     assert {color: Fraction(n) for color, n in re.findall(r"(Red|Blue): (\S+)", panel)} == scores
     assert {color: int(n) for color, n in re.findall(r"(Red|Blue): .*\((\d+)", panel)} == shifts
 
-    prizes = re.findall(r"^ +(\w) +([\d.]+)(?:  exposes (.*))?$", panel, re.M)
+    prizes = re.findall(r"^ +(\w) +([\d.]+)(?:  exposes (.*(?:\n {21}\w.*)*))?$", panel, re.M)
     assert {peg for peg, _, _ in prizes} == (touching(pegs) if enclosed else set())
     for peg, prize, exposed in prizes:
         assert Fraction(prize) == enclosed - area(without(pegs, peg))
