@@ -54,7 +54,7 @@ Proved, for every position:
 - **Pulls and passes.** While area remains, you can pull exactly those pegs of yours that the band touches, straight stretches included. You can pass exactly when there are none, and your rival then has a pull.
 - **Scores.** A pull removes only that peg, and scores the area that the band loses. That equals the triangles between the peg and the new band. No score is negative. Both scores plus the area still enclosed equal the starting area.
 - **Prizes.** The prize worked out for a peg, yours or your rival's, is the area that the band would sweep without it, and is what pulling it now scores. The pegs that it exposes are just those that the band would newly touch.
-- **Shifts.** While area remains and you have a shift left, you can move any inner peg to any free hole strictly inside the band, and make no other shift. It costs one shift, and changes neither the band, the scores nor any other peg.
+- **Shifts.** While area remains and you have a shift left, you can move any inner peg to any free hole strictly inside the band, and make no other shift. It costs one shift, and changes neither the band, the scores nor any other peg. Neither side ever has more than five.
 - **Every game ends.** Until then there's always a legal move, and a game can't last more than two turns for each peg and each shift, plus one. Turns that are taken back don't count.
 - **Commands.** A refused move changes nothing, and nor do `peek`, `hint`, `show`, `help` or a line that isn't a command. Until the game is over, `undo` restores the position before the last move that was typed, as often as there are such moves. No command or turn changes who plays which color, and none but `quit` abandons the game.
 - **The computer** always finds a legal move. A person is passed over only when passing is the one legal move.
@@ -67,6 +67,7 @@ Where the proofs stop:
 
 Only tested:
 - **The diagram.** The marks of the band, the dots and the shading are compared with a slow model of the hull. test/referee.py plays the built program, and checks the pegs, dots, prizes, scores, shifts, turns and prompts with rules and geometry of its own.
-- **The options and the commands:** their spelling, their messages, which seat plays each color and at what level, the level of `hint`, and color on a terminal. Reading the input and the loop around the turns aren't proved either.
+- **The diagram's width, and its lists.** No line is wider than 79 characters, plain or in color. A prize and the report of a pull name each exposed peg once, and no other. Both are checked in every position of random games, with lists of up to 16 pegs.
+- **The options and the commands:** their spelling, their ranges, their messages, which seat plays each color and at what level, the level of `hint`, and color on a terminal. Reading the input and the loop around the turns aren't proved either.
 - **The deal:** that it ends, shares the pegs evenly, and checks the balance as NOTES.md says. That its pegs have different holes and letters is also checked at run time.
 - **How well the computer plays.** Its search is compared with a plain minimax, and its levels with each other. In endgames where its rival has no shifts left, `hard`'s move is compared with every legal one.
