@@ -54,7 +54,7 @@ Proved, for every position:
 - **Pulls and passes.** While area remains, you can pull exactly those pegs of yours that the band touches, straight stretches included. You can pass exactly when there are none, and your rival then has a pull.
 - **Scores.** A pull removes only that peg, and scores the area that the band loses. That equals the triangles between the peg and the new band. No score is negative. Both scores plus the area still enclosed equal the starting area.
 - **Prizes.** The prize worked out for a peg, yours or your rival's, is the area that the band would sweep without it, and is what pulling it now scores. The pegs that it exposes are just those that the band would newly touch.
-- **Shifts.** While area remains and you have a shift left, you can move any inner peg to any free hole strictly inside the band, and make no other shift. It costs one shift, and changes neither the band, the scores nor any other peg. Neither side ever has more than five.
+- **Shifts.** While area remains and you have a shift left, you can move any inner peg to any free hole strictly inside the band, and make no other shift. It costs one shift, and changes neither the band, the scores nor any other peg. Neither side ever has more than five shifts, since their type allows no more.
 - **Every game ends.** Until then there's always a legal move, and a game can't last more than two turns for each peg and each shift, plus one. Turns that are taken back don't count.
 - **Commands.** A refused move changes nothing, and nor do `peek`, `hint`, `show`, `help` or a line that isn't a command. Until the game is over, `undo` restores the position before the last move that was typed, as often as there are such moves. No command or turn changes who plays which color, and none but `quit` abandons the game.
 - **The computer** always finds a legal move. A person is passed over only when passing is the one legal move.
