@@ -11,6 +11,10 @@
 8. No line of a diagram is wider than 79 characters on screen, in any position.
 9. Every peg that a pull would expose is listed under its prize, once, and no other peg is. The report of the pull names the same pegs.
 10. Neither side ever has more than five shifts.
+11. Loading a saved game gives exactly the pegs, scores, shifts, turn and moves that I left.
+12. No file loads unless each of its moves is legal in turn.
+13. A save that fails or is interrupted leaves the last one whole, and harms no other file.
+14. No line of `help` is wider than 79 characters.
 
 ## Other rules that a player would notice
 - The board has 12 columns and 9 rows of holes, and one point is the area of one square between them.
@@ -20,12 +24,21 @@
 - Only a player with nothing to pull may pass, and may shift instead.
 - Pulling a peg along a straight stretch scores nothing, but is still a move. If it's your only outer peg, you can't pass.
 - A player who can neither pull nor shift passes without being asked.
-- The game ends when the band encloses no area. The higher score wins, and equal scores draw. The program then exits, so the last move can't be taken back.
+- The game ends when the band encloses no area. The higher score wins, and equal scores draw. The program then exits, so `undo` can't take the last move back, though `--turn` can resume a saved game before it.
 - The same `--board` and `--pegs` always give the same scatter, in later versions too. The outer pegs are shared evenly, and Blue gets an odd one.
 - The deal skips scatters that the best pulls would make lopsided. It allows a gap of 2 points, and half a point more for each scatter that it has skipped. It ignores shifts, and with more than 9 pegs a side it checks only the first 10 turns, so those boards can be lopsided.
 - The computer considers its own shift on the current turn, and only pulls after that, so it doesn't foresee your shifts. `hint` gives the move of its hard level.
 - The hard level looks 10 turns ahead for just the 12 shifts that look best after 4. With 11 pegs or fewer on the board, it follows every pull and shift to the end of the game. The normal level does that with 5 or fewer.
 - The computer saves a shift that would gain little. But once it's searching to the end and you have no shifts left, it always spends one that turns a loss into a draw or a win, or a draw into a win.
-- `undo` goes back to before the last move that a person typed, and can be repeated.
-- Commands ignore case, and an empty line redraws the board. The end of the input acts as `quit`, which exits with 0.
+- `undo` goes back to before the last move that a person typed, and can be repeated. A loaded move counts as typed if a person now plays its color, unless it was a pass with no other choice.
+- `moves` lists the moves that stand, each numbered, with its report and the scores after it.
+- `save FILE` and `--save FILE` write the game at once, and again after every move and undo. A refused move, or an `undo` with nothing to take back, writes nothing.
+- A save never replaces a file unless this run loaded or saved it by that very name, so `./game` isn't `game`. A folder or a broken link counts as an existing file. After a refused or failed `save`, any earlier saving goes on.
+- `save` needs a space or a tab after it. A comma is part of the file's name, and `~` isn't expanded.
+- A file's first three lines that aren't blank give `red`, `blue` and `shifts`, in that order. Every peg comes before the first move. Every pass has to be written, even one with no other choice.
+- In a file, a tab counts as a space, and commas are allowed only in moves. A byte-order mark at the start is ignored, and the last line needs no newline.
+- `--load` refuses the whole file at its first fault, even one after `--turn`. The pegs' area is checked at the first move, or at the end if there's none.
+- `--turn N` drops move N and the later ones from the game. The file loses them only if it's saved to.
+- A refusal at the start prints only on standard error, changes no file, and exits with 2.
+- Commands ignore case, apart from a file's name, and an empty line redraws the board. The end of the input acts as `quit`, which exits with 0.
 - Pegs are colored only on a terminal, and not if `NO_COLOR` is set.
