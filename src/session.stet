@@ -3,6 +3,7 @@ import ./command { Command, Mistake }
 import ./computer { Level }
 import ./diagram { Style }
 import ./game { Color, Game, Move, Refusal }
+import ./history { History, Played }
 import ./wording
 
 // Who plays a color: a person, or the computer at one of its levels.
@@ -14,11 +15,10 @@ pub table Seat | level: Level? {
 }
 
 pub type Session {
-  game: Game,
+  pub readonly history: History,
   red: Seat,
   blue: Seat,
   style: Style,
-  past: List<Game> = [],  // The position before each move that a person chose.
   has_quit: Bool = false,
 }
 
@@ -28,7 +28,7 @@ pub fn Session.new(
   blue: Seat = :human,
   style: Style = :plain,
 ) -> Session {
-  Session { game, red, blue, style }
+  Session { history: History(game), red, blue, style }
 }
 
 fn Session.seat(self, color: Color) -> Seat {
@@ -38,56 +38,75 @@ fn Session.seat(self, color: Color) -> Seat {
   }
 }
 
-pub fn Session.is_finished(self) -> Bool { @has_quit or @game.is_over() }
-pub fn Session.board(self) -> List<Text> { diagram.draw(@game, style: @style) }
+// Whether a person is asked for the move in this position. If so, that move counts as typed.
+spec fn Session.asks(self, game: Game) -> Bool {
+  @seat(game.turn) == :human and not game.must_pass()
+}
+
+pub fn Session.is_finished(self) -> Bool { @has_quit or @history.game.is_over() }
+pub fn Session.board(self) -> List<Text> { diagram.draw(@history.game, style: @style) }
 
 pub fn Session.prompt(self) -> Text {
   claim terminates
   claim never panics
 
-  wording.prompt(@game)
+  wording.prompt(@history.game)
 }
 
 // Plays the turn if there's nobody to ask, and otherwise returns none.
 pub fn Session.play_unasked(edit self) -> List<Text>? {
-  proved require @game.band.area() != 0
+  proved require @history.game.band.area() != 0
   spec before = old self
 
   // Nothing is played for a person, apart from a pass when there's no other move.
-  claim (result is none)
-    == (before.seat(before.game.turn) == :human and not before.game.must_pass())
+  claim (result is none) == before.asks(before.history.game)
   claim if result is none { self == before }
   claim if result is not none {
-    any move: Move { before.game.after(move) returns next and @game == next }
+    any move: Move { adds(move, before.history, @history) }
   }
 
-  claim self == Session { ..before, game: @game }
+  claim self == Session { ..before, history: @history }
   claim terminates
   claim never panics except ["deep recursion"]
 
-  move = if @game.must_pass() {
+  move = if @history.game.must_pass() {
     Move.pass
   } else {
-    computer.choose(@game, try @seat(@game.turn).level)
+    computer.choose(@history.game, try @seat(@history.game.turn).level)
   }
 
   @play(move) catch _ { panic("the computer's move was refused") }
 }
 
+spec fn adds(move: Move, before: History, after: History) -> Bool {
+  before.game.after(move) returns next
+    and after.game == next
+    and after.moves == before.moves + [Played { before: before.game, move }]
+}
+
+spec fn takes_back_last_typed(session: Session, after: History) -> Bool {
+  (moves, kept) = (session.history.moves, after.moves.size)
+  kept < moves.size
+    and after.moves == moves[..kept]
+    and after.game == moves[kept].before
+    and session.asks(moves[kept].before)
+    and every later in kept + 1..moves.size { not session.asks(moves[later].before) }
+}
+
 // What each command does to a session. Nothing else changes, such as who plays which color.
 spec fn is_effect(order: Command, before: Session, after: Session) -> Bool {
   match order {
-    :play(move) => if before.game.allows(move) {
-      before.game.after(move) returns game
-        and after == Session { ..before, game, past: before.past + [before.game] }
+    :play(move) => if before.history.game.allows(move) {
+      adds(move, before.history, after.history)
+        and after == Session { ..before, history: after.history }
     } else {
       after == before
     }
-    :undo => if before.past.is_empty() {
-      after == before
+    :undo => if any played in before.history.moves { before.asks(played.before) } {
+      takes_back_last_typed(before, after.history)
+        and after == Session { ..before, history: after.history }
     } else {
-      after.past + [after.game] == before.past
-        and after == Session { ..before, game: after.game, past: after.past }
+      after == before
     }
     :quit => after == Session { ..before, has_quit: true }
     :peek(_) | :hint | :show | :help => after == before
@@ -95,7 +114,7 @@ spec fn is_effect(order: Command, before: Session, after: Session) -> Bool {
 }
 
 pub fn Session.respond(edit self, line: Str) -> List<Text> {
-  proved require @game.band.area() != 0
+  proved require @history.game.band.area() != 0, @asks(@history.game)
   claim if command.parse(line) returns order {
     is_effect(order, old self, self)
   } else {
@@ -114,23 +133,18 @@ pub fn Session.respond(edit self, line: Str) -> List<Text> {
 }
 
 fn Session.obey(edit self, order: Command) -> List<Text> {
-  proved require @game.band.area() != 0
+  proved require @history.game.band.area() != 0
   spec before = old self
 
   claim if fails { self == before }
-  claim if order is :play(move) { succeeds == before.game.allows(move) }
+  claim if order is :play(move) { succeeds == before.history.game.allows(move) }
   claim if order is :undo { succeeds }
   claim is_effect(order, before, self)
 
   match order {
-    :play(move) => {
-      position = copy @game
-      lines = @play(move)
-      @past.push(position)
-      lines
-    }
+    :play(move) => @play(move)
     :peek(move) => @peek(move)
-    :hint => ["The computer would {command.spell(computer.choose(@game, :hard))}."]
+    :hint => ["The computer would {command.spell(computer.choose(@history.game, :hard))}."]
     :undo => @undo()
     :show => @board()
     :help => wording.help.lines().map(line => "{line}")
@@ -143,27 +157,33 @@ fn Session.obey(edit self, order: Command) -> List<Text> {
 
 fn Session.peek(self, move: Move) -> List<Text> {
   var lines: List<Text> = ["", "If you {command.spell(move)}:"]
-  lines.append(diagram.draw(@game.after(move), swept_from: @game.band, style: @style))
+  lines.append(
+    diagram.draw(@history.game.after(move), swept_from: @history.game.band, style: @style)
+  )
   lines.push("That was only a peek. Type \"show\" for the board as it stands.")
   lines
 }
 
 fn Session.undo(edit self) -> List<Text> {
-  @game = @past.pop() else return ["There's no move to take back."]
-  var lines: List<Text> = ["", "{@game.turn.title} takes back a move."]
+  last_typed = @history.moves.find_last_where(played => {
+    @seat(played.before.turn) == :human and not played.before.must_pass()
+  })
+
+  @history.rewind(last_typed else return ["There's no move to take back."])
+  var lines: List<Text> = ["", "{@history.game.turn.title} takes back a move."]
   lines.append(@board())
   lines
 }
 
 fn Session.play(edit self, move: Move) -> List<Text> {
-  before = copy @game
-  @game.play(move)
+  before = copy @history.game
+  @history.play(move)
 
   var lines: List<Text> = ["", wording.move_report(before, move)]
   if move is not :pass {
-    lines.append(diagram.draw(@game, swept_from: before.band, style: @style))
+    lines.append(diagram.draw(@history.game, swept_from: before.band, style: @style))
   }
 
-  if @game.is_over() { lines.push(wording.outcome(@game)) }
+  if @history.game.is_over() { lines.push(wording.outcome(@history.game)) }
   lines
 }

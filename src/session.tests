@@ -73,7 +73,7 @@ test "each seat plays at its own level" {
   (seat, letter) = each((Seat.easy, 'D'), (Seat.normal, 'C'), (Seat.hard, 'B'))
   var session = Session(puzzle(), red: seat, blue: each(Seat.all))
   expect session.play_unasked() is not none
-  expect session.game == puzzle().after(:pull(letter))
+  expect session.history.game == puzzle().after(:pull(letter))
 }
 
 test "a hint is the hard level's move, whoever the rival is" {
@@ -108,7 +108,7 @@ test "between two people, undo takes back just the last move, as the help says" 
   var session = Session(square())
   for line in ["c", "n"] { _ = session.respond(line) }
   expect session.respond("undo")[1] == "Blue takes back a move."
-  expect session.game == square().after(:pull('C'))
+  expect session.history.game == square().after(:pull('C'))
   expect session.respond("help")
     .has("  undo          take back the last move typed, and any reply by the computer")
 }
@@ -154,7 +154,7 @@ test "a session agrees with a plain stack of positions" (
       game.play(computer.choose(game, :easy))
     }
 
-    expect session.game == game and session.is_finished() == game.is_over()
+    expect session.history.game == game and session.is_finished() == game.is_over()
     if game.is_over() { return }
     order = action.order(game) else continue
     match order {
@@ -171,7 +171,7 @@ test "a session agrees with a plain stack of positions" (
     }
   }
 
-  expect session.game == game
+  expect session.history.game == game
 }
 
 test "every diagram in a colored session is colored" {
