@@ -2,7 +2,7 @@
 import ./game { Move }
 import ./grid { Column, Hole, Row }
 
-pub type Command = play(Move) | peek(Move) | hint | undo | show | help | quit
+pub type Command = play(Move) | peek(Move) | hint | undo | moves | show | help | quit
 pub type Mistake = not_understood | off_the_board
 
 const separators = ascii_set(" \t,")
@@ -17,6 +17,7 @@ pub fn parse(line: Str) -> Command {
     ["quit"] => :quit
     ["hint"] => :hint
     ["undo"] => :undo
+    ["moves"] => :moves
     ["peek", ..] => :peek(move_from(words[1..]))
     else => :play(move_from(words))
   }

@@ -8,6 +8,7 @@ expect parse("peek shift b 2 3") == :peek(:shift('B', Hole { x: 2, y: 3 }))
 expect parse(each("peek", "peek quit")) fails :not_understood
 expect parse("hint") == :hint
 expect parse("undo") == :undo
+expect parse(each("moves", " Moves ")) == :moves
 expect parse("quit") == :quit
 
 expect parse(

@@ -109,7 +109,7 @@ spec fn is_effect(order: Command, before: Session, after: Session) -> Bool {
       after == before
     }
     :quit => after == Session { ..before, has_quit: true }
-    :peek(_) | :hint | :show | :help => after == before
+    :peek(_) | :hint | :moves | :show | :help => after == before
   }
 }
 
@@ -146,6 +146,7 @@ fn Session.obey(edit self, order: Command) -> List<Text> {
     :peek(move) => @peek(move)
     :hint => ["The computer would {command.spell(computer.choose(@history.game, :hard))}."]
     :undo => @undo()
+    :moves => wording.move_list(@history)
     :show => @board()
     :help => wording.help.lines().map(line => "{line}")
     :quit => {

@@ -113,6 +113,28 @@ test "between two people, undo takes back just the last move, as the help says" 
     .has("  undo          take back the last move typed, and any reply by the computer")
 }
 
+test "moves lists the moves that stand, whoever made them, and changes nothing" {
+  var session = Session(square(), blue: :easy)
+  expect session.respond("moves") == ["No moves yet."]
+  for line in ["b", "undo", "shift d 2 2"] {
+    _ = session.respond(line)
+    _ = session.play_unasked()
+  }
+
+  before = copy session
+  expect session.respond("moves") == [
+    "1. Red shifts D to (2, 2). Red 0, Blue 0.",
+    "2. Blue pulls o for 8, and the band snaps onto D p. Red 0, Blue 8.",
+  ]
+  expect session == before
+}
+
+test "moves lists a pass that wasn't asked for" {
+  var session = Session(board([('n', 1, 1), ('o', 2, 1), ('p', 1, 2)]))
+  _ = session.play_unasked()
+  expect session.respond("moves") == ["1. Red has nothing to pull, and passes. Red 0, Blue 0."]
+}
+
 test "show and help change nothing" {
   var session = Session(square())
   expect session.respond(each("show", "")) == diagram.draw(square())

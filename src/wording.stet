@@ -2,6 +2,7 @@
 import ./command { Mistake }
 import ./game { Game, Move, Peg, Refusal }
 import ./grid { Hole, area_text, columns, rows }
+import ./history { History }
 
 pub const help = """
   Red has the capital letters, and Blue the small ones. Pegs in [brackets] touch the band.
@@ -15,6 +16,7 @@ pub const help = """
     peek A        see what a pull would do, or a shift, as in "peek shift C 5 4"
     hint          ask the computer what it would play
     undo          take back the last move typed, and any reply by the computer
+    moves         list the moves so far, with the scores after each
     show          draw the board again
     help          show this
     quit          leave the game
@@ -39,6 +41,18 @@ pub fn move_report(game: Game, move: Move) -> Text {
     :shift(letter, to) => "{mover} shifts {letter} to {place(to)}."
     :pass => "{mover} has nothing to pull, and passes."
   }
+}
+
+pub fn move_list(history: History) -> List<Text> {
+  if history.moves.is_empty() { return ["No moves yet."] }
+  var lines = List<Text>()
+  for index, played in history.moves {
+    after = history.position(index + 1)
+    scores = "Red {area_text(after.red.score)}, Blue {area_text(after.blue.score)}."
+    lines.push("{index + 1}. {move_report(played.before, played.move)} {scores}")
+  }
+
+  lines
 }
 
 pub fn prompt(game: Game) -> Text {
