@@ -23,6 +23,14 @@ pub fn parse(line: Str) -> Command {
   }
 }
 
+// The FILE of `save FILE`. It isn't a Command, since a session can't write files.
+pub fn file_to_save(line: Str) -> Str? {
+  trimmed = line.trim()
+  first_word = try trimmed.words().first()
+  name = trimmed[first_word.size..].trim()
+  if first_word.lower_ascii() == "save" and not name.is_empty() { name } else { none }
+}
+
 fn move_from(words: [Str]) -> Move {
   match words {
     ["pass"] => :pass

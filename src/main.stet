@@ -1,10 +1,15 @@
 import cli
 import io
+import system
 import terminal
+import ./command
 import ./deal { PegCount, deal }
 import ./diagram { Style }
 import ./game { ShiftCount, max_shifts }
+import ./game_file { SavedGame }
+import ./saving { Saver }
 import ./session { Seat, Session }
+import ./wording
 
 // Pull a Peg: pull your pegs from a stretched rubber band, and score the area that it sweeps.
 data Options {
@@ -13,10 +18,16 @@ data Options {
   board: Int?,             // which board to play (default: a random one)
   pegs: PegCount = 9,      // pegs of each color
   shifts: ShiftCount = 2,  // shifts for each player
+  save: cli.File?,         // save to this file, now and after every move and undo
 }
 
 Options is cli.Cli {
-  red as "--red", blue as "--blue", board as "--board N", pegs as "--pegs N", shifts as "--shifts N"
+  red as "--red",
+  blue as "--blue",
+  board as "--board N",
+  pegs as "--pegs N",
+  shifts as "--shifts N",
+  save as "--save FILE"
 }
 
 // Short enough to remember, and to type in for a rematch.
@@ -39,33 +50,55 @@ fn output_style() -> Style {
   }
 }
 
-fn play(take session: Session) {
+fn file_text(session: Session) -> Text {
+  game_file.encode(SavedGame { red: session.red, blue: session.blue, history: session.history })
+}
+
+// Plays a turn, or answers a typed line, and returns the lines to print.
+fn step(edit session: Session, edit saver: Saver, edit input: io.Reader) -> List<Text> {
+  if session.play_unasked() is some(lines) { return lines }
+  Console.print(session.prompt())
+  line = match input.read_line() {
+    some(bytes) => system.decode_file_name(bytes)  // A file's name needn't be UTF-8.
+    none => "quit"
+  }
+
+  name = command.file_to_save(line) else return session.respond(line)
+  saver.save_to(name, file_text(session)) catch e { return [wording.save_error(e)] }
+  ["Saving to {name}."]
+}
+
+fn play(take session: Session, take saver: Saver) {
   var input = io.stdin()
   print_lines(session.board())
   while not session.is_finished() {
-    if session.play_unasked() is some(lines) {
-      print_lines(lines)
-      continue
+    move_count = session.history.moves.size
+    var lines = step(edit session, edit saver, edit input)
+
+    // Only a move or an undo changes the count. It's saved before it's shown, so that a game
+    // that's interrupted has every move that was seen.
+    if session.history.moves.size != move_count {
+      saver.rewrite(file_text(session)) catch e { lines.push(wording.save_error(e)) }
     }
 
-    Console.print(session.prompt())
-    line = match input.read_line() {
-      some(bytes) => bytes.utf8_lossy()
-      none => "quit"
-    }
-
-    print_lines(session.respond(line))
+    print_lines(lines)
   }
 }
+
+fn refuse(reason: Str) -> u8 { io.report(2, "pull-a-peg: {system.unquoted_line(reason)}") }
 
 fn main() -> u8 {
   options = cli.read<Options>("pull-a-peg") catch e { return cli.report(with_shift_range(e)) }
   board = options.board else Random.below(random_boards)
-  Console.print("Pull a Peg, board {board}. Type \"help\" for the rules.")
   game = deal(board, options.pegs, options.shifts)
-  play(Session(game, options.red, options.blue, output_style())) catch e {
-    return io.report(1, "pull-a-peg: {e}")
+  session = Session(game, options.red, options.blue, output_style())
+  var saver = Saver()
+  if options.save is some(file) {
+    saver.save_to(file.text(), file_text(session)) catch e { return refuse(wording.save_error(e)) }
   }
+
+  Console.print("Pull a Peg, board {board}. Type \"help\" for the rules.")
+  play(session, saver) catch e { return io.report(1, "pull-a-peg: {e}") }
 
   0
 }

@@ -1,5 +1,9 @@
 // These tests run the real main on a simulated machine.
-import server/scenarios { run_command }
+import server/scenarios {
+  CommandResult, HostProcess, becomes_true, main_host, read_file, run_command, start_command,
+  write_file,
+}
+import file_details
 import ./command
 import ./computer { Level }
 import ./diagram
@@ -358,5 +362,154 @@ test "shifts lengthen a list to ten and eleven, in a peek too" with scenarios {
     expect run.stdout.contains(
       "\nBlue pulls z for 7, and the band snaps onto G H K L M r s u v w x.\n"
     )
+  })
+}
+
+const board_11 = """
+  red human
+  blue human
+  shifts 2
+  peg A 5 9
+  peg B 5 6
+  peg C 12 6
+  peg D 10 5
+  peg E 5 4
+  peg F 9 4
+  peg G 6 3
+  peg H 10 3
+  peg I 4 2
+  peg n 3 9
+  peg o 1 8
+  peg p 12 8
+  peg q 1 7
+  peg r 6 7
+  peg s 10 7
+  peg t 8 6
+  peg u 11 6
+  peg v 4 3
+
+  """
+
+const saved_transcript: [u8] = embed "../test/transcripts/saved.txt"
+const typed_with_save = "moves\nh\nSAVE  My Game.txt \nshift D 4 5\npull A\nundo\nmoves\nquit\n"
+
+test "a saved file has the seats, the starting pegs and the moves that stand" with scenarios {
+  with_tool(() => {
+    run = run_command("--board 11 --blue easy", input: typed_with_save)
+    expect run == CommandResult { stdout: saved_transcript.utf8_lossy() }
+    expect read_file("My Game.txt")
+      == board_11.replace("blue human", "blue easy") + "pull H\npull p\nshift D 4 5\npull q\n"
+  })
+}
+
+test "--save saves from the start to the last move, without a word" with scenarios {
+  with_tool(() => {
+    expect run_command("--board 11 --blue human --save a") == run_command("--board 11 --blue human")
+    expect read_file("a") == board_11
+
+    options = "--board 7 --pegs 5 --red hard --blue easy"
+    run = run_command("{options} --save b")
+    expect run == run_command(options)
+    expect read_file("b")?.lines().size == 3 + 10 + reports_in(run.stdout).size - 1
+  })
+}
+
+test "a later save switches files, and may go back to an earlier one" with scenarios {
+  with_tool(() => {
+    _ = run_command("--board 11 --blue human --save a", input: "h\nsave b\np\nsave a\nundo\nq\n")
+    expect read_file("a") == board_11 + "pull H\npull q\n"
+    expect read_file("b") == board_11 + "pull H\npull p\n"
+  })
+}
+
+test "after a save that's refused or fails, the earlier saving goes on" with scenarios {
+  (name, reply) = each(
+    ("letter", "letter already exists."),
+    ("./a", "./a already exists."),
+    ("folder", "folder already exists."),
+    ("locked/letter", "locked/letter already exists."),
+    ("locked/new", "Can't save to locked/new."),
+    ("nowhere/b", "Can't save to nowhere/b."),
+    ("b\u{0}", "Can't save to b\u{0}."),
+  )
+  with_tool(() => {
+    for path in ["letter", "folder/letter", "locked/letter"] { write_file(path, "Keep this.\n") }
+    main_host().run_function(() => file_details.chmod("locked", 0o555))
+    run = run_command("--board 11 --blue human --save a", input: "save {name}\nsave {name}\nh\n")
+    expect run.exit_code == 0 and run.stdout.count("\n{reply}\nRed to move") == 2
+    expect read_file("a") == board_11 + "pull H\n"
+    expect read_file(each("letter", "locked/letter")) == "Keep this.\n"
+  })
+}
+
+test "a --save that's refused or fails stops the game from starting" with scenarios {
+  (name, reason) = each(("letter", "letter already exists."), ("no/b", "Can't save to no/b."))
+  with_tool(() => {
+    write_file("letter", "Keep this.\n")
+    expect run_command("--save {name}")
+      == CommandResult { exit_code: 2, stderr: "pull-a-peg: {reason}\n" }
+    expect read_file("letter") == "Keep this.\n"
+  })
+}
+
+// Types a line, and returns what's printed up to the next prompt.
+fn reply_to(process: HostProcess, line: Str) -> Text {
+  expect becomes_true(1m, () => process.stdout().contains(" to move: "))
+  start = process.stdout().size
+  process.type_text("{line}\n")
+  expect becomes_true(1m, () => process.stdout()[start..].contains(" to move: "))
+  process.stdout()[start..]
+}
+
+test "a failed rewrite says so after its move or undo, and the next tries again" with scenarios {
+  with_tool(() => {
+    process = start_command("--board 11 --blue human --save a")
+    _ = reply_to(process, "h")
+    main_host().edit_disk(disk => { disk.free_bytes = 0 })
+    for line in ["p", "undo", "undo", "h"] {
+      expect reply_to(process, line).contains("11  12\nCan't save to a.\n")
+    }
+
+    for line in ["z", "moves", "show", "peek p"] {
+      expect not reply_to(process, line).contains("Can't save")
+    }
+
+    expect read_file("a") == board_11 + "pull H\n"
+    main_host().edit_disk(disk => { disk.free_bytes = 1_000_000 })
+    expect not reply_to(process, "q").contains("Can't save")
+    expect read_file("a") == board_11 + "pull H\npull q\n"
+    process.close_input()
+    expect process.wait_for_exit(1m) == 0
+  })
+}
+
+// The disk and the processes are sound here, so the answer is exact. The next test has the faults.
+test "of two runs that save to one new name at once, just one gets it" with scenarios {
+  with_tool(() => simulate(except: [:crash, :power_loss, :error], () => {
+    runs =
+      ["h", "a"].map(peg => start_command("--board 11 --blue human --save a", piped_input: peg))
+    codes = runs.map(run => run.wait_for_exit(1m))
+    expect codes == [0, 2] or codes == [2, 0]
+    expect read_file("a") == board_11 + if codes[0] == 0 { "pull H\n" } else { "pull A\n" }
+  }))
+}
+
+test "whatever fails, the file is a whole save, and no other file is harmed" with scenarios {
+  saves = ["", "pull H\n", "pull H\npull p\n", "pull H\npull q\n"].map(moves => board_11 + moves)
+  with_tool(() => {
+    write_file("letter", "Keep this.\n")
+    process = start_command("--board 11 --blue human --save a")
+    _ = reply_to(process, "moves")
+    simulate(() => {
+      process.type_text("h\nsave letter\np\nundo\nq\n")
+      process.close_input()
+      _ = process.wait_for_exit(1h)
+    })
+
+    expect read_file("a") is some(text) and saves.has(text)
+    expect read_file("letter") == "Keep this.\n"
+    if process.exit_code() == 0 and not process.stdout().contains("Can't save to a.") {
+      expect read_file("a") == saves[3]
+    }
   })
 }

@@ -16,8 +16,8 @@ pub table Seat | level: Level? {
 
 pub type Session {
   pub readonly history: History,
-  red: Seat,
-  blue: Seat,
+  pub readonly red: Seat,
+  pub readonly blue: Seat,
   style: Style,
   has_quit: Bool = false,
 }

@@ -3,6 +3,7 @@ import ./command { Mistake }
 import ./game { Game, Move, Peg, Refusal }
 import ./grid { Hole, area_text, columns, rows }
 import ./history { History }
+import ./saving { SaveError }
 
 pub const help = """
   Red has the capital letters, and Blue the small ones. Pegs in [brackets] touch the band.
@@ -17,6 +18,7 @@ pub const help = """
     hint          ask the computer what it would play
     undo          take back the last move typed, and any reply by the computer
     moves         list the moves so far, with the scores after each
+    save FILE     save the game to FILE, now and after every move and undo
     show          draw the board again
     help          show this
     quit          leave the game
@@ -89,5 +91,12 @@ pub fn mistake(reason: Mistake) -> Text {
   match reason {
     :not_understood => "Type a peg's letter to pull it, or \"help\" for the commands."
     :off_the_board => "Columns run from 1 to {columns}, and rows from 1 to {rows}."
+  }
+}
+
+pub fn save_error(reason: SaveError) -> Text {
+  match reason {
+    :already_exists(name) => "{name} already exists."
+    :cannot_write(name) => "Can't save to {name}."
   }
 }
