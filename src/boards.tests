@@ -43,7 +43,7 @@ pub fn scatter(first: Hole, others: [(Hole, Bool)]) -> Game {
 
 // Up to 26 pegs. Many stand along two walls behind a lone one in the corner, so its pull exposes
 // far more than a pull on a plain scatter would.
-fn walled(edit rng: random.Rng) -> Game {
+pub fn walled(edit rng: random.Rng) -> Game {
   (left, bottom) = (2 + rng.below(2), 2 + rng.below(2))
   behind = all_holes().filter(hole => hole.x >= left and hole.y >= bottom)
   walls = behind.filter(hole => hole.x == left or hole.y == bottom)
@@ -63,7 +63,7 @@ fn walled(edit rng: random.Rng) -> Game {
   Game.new(pegs, shifts: rng.below(max_shifts + 1))
 }
 
-fn random_move(edit rng: random.Rng, game: Game) -> Move {
+pub fn random_move(edit rng: random.Rng, game: Game) -> Move {
   if game.can_shift() and rng.below(4) == 0 {
     (peg, hole) = (rng.sample(game.inner_pegs(), 1)[0], rng.sample(game.open_holes(), 1)[0])
     return :shift(peg.letter, hole)

@@ -41,12 +41,12 @@ fn move_from(words: [Str]) -> Move {
 }
 
 // Returns the letter as the diagram shows it: A to M in capitals, and n to z small.
-fn letter(word: Str) -> Char {
+pub fn letter(word: Str) -> Char {
   if word.size != 1 or not word[0].is_letter() { fail Mistake.not_understood }
   Char(if word[0] <= 'm' { word[0].upper_ascii() } else { word[0] })
 }
 
-fn hole(column: Str, row: Str) -> Hole {
+pub fn hole(column: Str, row: Str) -> Hole {
   x = column.to_int() else fail Mistake.not_understood
   y = row.to_int() else fail Mistake.not_understood
   Hole {

@@ -1,9 +1,25 @@
 // The text of a saved game: its seats, its starting position and its moves.
-import ./command
+import ./band { wrap }
+import ./command { Mistake }
+import ./game { Color, Game, Move, Peg, Refusal, ShiftCount }
+import ./grid { Hole }
 import ./history { History }
 import ./session { Seat }
 
 pub data SavedGame { red: Seat, blue: Seat, history: History }
+
+pub type Fault =
+  | not_a_seat(Color)
+  | not_shifts
+  | not_a_peg
+  | not_a_move
+  | off_the_board
+  | repeated_letter(Char)
+  | repeated_hole(Hole)
+  | no_area_to_play_in
+  | illegal(Refusal)
+
+pub type Unsound = bad_line(number: Int, Fault) | ends_early | no_area
 
 pub fn encode(saved: SavedGame) -> Text {
   start = saved.history.position(0)
@@ -11,4 +27,93 @@ pub fn encode(saved: SavedGame) -> Text {
   for peg in start.pegs { text.add("peg {peg.letter} {peg.hole.x} {peg.hole.y}\n") }
   for played in saved.history.moves { text.add("{command.spell(played.move)}\n") }
   text
+}
+
+// A line that isn't blank, in small letters. Blank lines count toward its number.
+data Line { number: Int, text: Text }
+
+fn Line.bad(self, fault: Fault) -> Unsound { :bad_line(@number, fault) }
+
+// Fails with the first thing that's wrong, reading from the top.
+pub fn decode(text: Str) -> SavedGame {
+  lines = filled_lines(text)
+  red = read_seat(lines.get(0) else fail Unsound.ends_early, :red)
+  blue = read_seat(lines.get(1) else fail Unsound.ends_early, :blue)
+  shifts = read_shifts(lines.get(2) else fail Unsound.ends_early)
+
+  rest = lines[3..]
+  peg_count = rest.find_where(line => line.text.words().first() != "peg") else rest.size
+  pegs = read_pegs(rest[..peg_count])
+
+  if pegs.is_empty() or wrap(pegs.map(peg => peg.hole)).area() == 0 {
+    line = rest.get(peg_count) else fail Unsound.no_area
+    _ = read_move(line)  // A misspelled peg is the likelier cause, so that's reported first.
+    fail line.bad(:no_area_to_play_in)
+  }
+
+  SavedGame { red, blue, history: replay(Game.new(pegs, shifts), rest[peg_count..]) }
+}
+
+fn filled_lines(text: Str) -> List<Line> {
+  plain = text.trim_prefix("\u{feff}").replace("\r", "").lower_ascii()
+  var lines = List<Line>(), number = 0
+  for line in plain.split('\n') {
+    number += 1
+    if not line.is_blank() { lines.push(Line { number, text: line }) }
+  }
+
+  lines
+}
+
+fn read_seat(line: Line, color: Color) -> Seat {
+  [word, name] = line.text.words().list() else fail line.bad(:not_a_seat(color))
+  if word != color.name { fail line.bad(:not_a_seat(color)) }
+  Seat.from_name(name) else fail line.bad(:not_a_seat(color))
+}
+
+fn read_shifts(line: Line) -> ShiftCount {
+  ["shifts", digits] = line.text.words().list() else fail line.bad(:not_shifts)
+  count = digits.to_int() else fail line.bad(:not_shifts)
+  ShiftCount.of(count) else fail line.bad(:not_shifts)
+}
+
+// Returns them in alphabetical order, as they're dealt, which decides the computer's ties.
+fn read_pegs(lines: [Line]) -> List<Peg> {
+  var pegs = List<Peg>()
+  for line in lines {
+    peg = read_peg(line)
+    if pegs.any(it => it.letter == peg.letter) { fail line.bad(:repeated_letter(peg.letter)) }
+    if pegs.any(it => it.hole == peg.hole) { fail line.bad(:repeated_hole(peg.hole)) }
+    pegs.insert(pegs.count(it => it.letter < peg.letter), peg)
+  }
+
+  pegs
+}
+
+fn read_peg(line: Line) -> Peg {
+  [_, name, column, row] = line.text.words().list() else fail line.bad(:not_a_peg)
+  (letter, hole) = (command.letter(name), command.hole(column, row)) catch e {
+    fail line.bad(if e is :off_the_board { :off_the_board } else { :not_a_peg })
+  }
+
+  Peg { letter, color: if letter <= 'M' { :red } else { :blue }, hole }
+}
+
+fn read_move(line: Line) -> Move {
+  order = command.parse(line.text) catch e {
+    fail line.bad(if e is :off_the_board { :off_the_board } else { :not_a_move })
+  }
+
+  :play(move) = order else fail line.bad(:not_a_move)
+  move
+}
+
+fn replay(take start: Game, lines: [Line]) -> History {
+  var history = History(start)
+  for line in lines {
+    move = read_move(line)
+    history.play(move) catch e { fail line.bad(:illegal(e)) }
+  }
+
+  history
 }

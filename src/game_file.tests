@@ -1,0 +1,116 @@
+import random
+import ./boards { random_move, square, walled }
+
+const square_text = """
+  red human
+  blue easy
+  shifts 1
+  peg A 1 1
+  peg B 5 5
+  peg C 3 1
+  peg D 3 3
+  peg n 5 1
+  peg o 1 5
+  peg p 4 4
+
+  """
+
+test "a file gives its seats, its pegs and its moves" {
+  var history = History(square())
+  history.play(:pull('C'))
+  history.play(:shift('D', Hole { x: 2, y: 2 }))
+  expect decode(square_text + "pull C\nshift D 2 2\n")
+    == SavedGame { red: :human, blue: :easy, history }
+}
+
+test "reading ignores case, spacing, carriage returns and the order of the pegs" {
+  text = square_text + "pull C\nshift D 2 2\n"
+  loose = each(
+    text.upper_ascii(),
+    text.lower_ascii(),
+    text.replace(" ", " \t ").replace("\n", "  \n "),
+    text.replace("\n", each("\r\n", "\r\r\n", "\n\n \r\n")),
+    "\n" + text,
+    "\u{feff}" + text,
+    copy text.trim(),
+    text.replace("peg A 1 1\n", "").replace("pull", "peg A 1 1\npull"),
+    square_text + "c\nShift d to 2, 2\n",
+  )
+  expect decode(loose) == decode(text)
+}
+
+test "M is Red's, N is Blue's, and one color may have every peg" {
+  pegs =
+    decode("red easy\nblue hard\nshifts 0\npeg N 1 1\npeg m 2 1\npeg z 1 2\n").history.game.pegs
+  expect pegs.map(peg => (peg.letter, peg.color)) == [('M', :red), ('n', :blue), ('z', :blue)]
+  expect decode(
+    "red easy\nblue hard\nshifts 5\npeg n 1 1\npeg o 2 1\npeg p 1 2\npass\nn\n"
+  ).history.game.is_over()
+}
+
+test "the first bad line is named, with what's wrong" {
+  (number, line, fault) = each(
+    (1, "blue easy", Fault.not_a_seat(:red)),
+    (1, "red", :not_a_seat(:red)),
+    (2, "blue clever", :not_a_seat(:blue)),
+    (2, "blue easy now", :not_a_seat(:blue)),
+    (3, each("shifts 6", "shifts -1", "shifts x", "shift 1", "peg A 1 1"), :not_shifts),
+    (5, each("peg", "peg B 5", "peg BB 5 5", "peg é 5 5", "peg B x 5", "peg B 5, 5"), :not_a_peg),
+    (5, each("peg B 13 5", "peg B 5 10", "peg B 0 5"), :off_the_board),
+    (5, "pge B 5 5", :not_a_move),
+    (5, "peg a 5 5", :repeated_letter('A')),
+    (5, "peg B 1 1", :repeated_hole(Hole { x: 1, y: 1 })),
+    (11, each("undo", "show", ",", "peek a", "save x", "red human"), :not_a_move),
+    (11, "shift D 13 1", :off_the_board),
+    (11, "pull n", :illegal(:rivals_peg('n'))),
+    (11, "pass", :illegal(:must_not_pass)),
+    (12, "peg E 2 2", :not_a_move),
+    (12, "pull C", :illegal(:no_such_peg('C'))),
+  )
+  var lines = (square_text + "pull C\npull n\npull n\nnonsense\n").lines().map(it => copy it)
+  lines[number - 1] = line
+  expect decode(lines.join("\n")) fails :bad_line(number, fault)
+  expect decode("\n \r\n" + lines.join("\n")) fails :bad_line(number + 2, fault)
+}
+
+test "a pass can't be left out, and no move may follow the end" {
+  start = "red human\nblue human\nshifts 0\npeg n 1 1\npeg o 2 1\npeg p 1 2\n"
+  expect decode(start + "n\n") fails :bad_line(7, :illegal(:rivals_peg('n')))
+  expect decode(start + "pass\nn\npass\n") fails :bad_line(9, :illegal(:game_over))
+}
+
+expect decode(each("", "\n\n\n\n", "red human\n", "red human\n\nblue easy\n\n")) fails :ends_early
+expect decode("red nobody\n") fails :bad_line(1, :not_a_seat(:red))
+
+test "pegs that enclose no area are refused" {
+  pegs = each("", "peg A 1 1\n", "peg A 1 1\npeg n 3 2\npeg B 7 4\n")
+  text = "red human\nblue hard\nshifts 2\n{pegs}"
+  expect decode(text) fails :no_area
+  number = text.lines().size + 1
+  expect decode(text + "pull A\n") fails :bad_line(number, :no_area_to_play_in)
+}
+
+test "a game reads back exactly, after any move" (seed: Int, red: Seat, blue: Seat) {
+  var rng = random.new(seed)
+  crowded = walled(edit rng)
+  pegs = crowded.pegs.sorted_by(peg => peg.letter)
+  var history = History(Game.new(pegs, crowded.red.shifts))
+  for _ in 0..rng.below(50) {
+    if not history.game.is_over() { history.play(random_move(edit rng, history.game)) }
+  }
+
+  saved = SavedGame { red, blue, history }
+  expect decode(encode(saved)) == saved
+}
+
+test "a damaged file is refused, or has a move for each of its last lines" (
+  position: u16,
+  new_byte: u8?,
+) {
+  var bytes = copy (square_text + "pull C\nshift D 2 2\npull B\npull n\n").bytes
+  index = Int(position) % bytes.size
+  if new_byte is some(byte) { bytes[index] = byte } else { bytes.truncate(index) }
+  text = bytes.utf8_lossy()
+  saved = decode(text) catch _ { return }
+  expect encode(saved).lines().size == text.lines().count(line => not line.is_blank())
+}
