@@ -13,13 +13,17 @@ import ./wording
 
 // Pull a Peg: pull your pegs from a stretched rubber band, and score the area that it sweeps.
 data Options {
-  red: Seat = :human,      // who plays Red, and moves first
-  blue: Seat = :normal,    // who plays Blue
-  board: Int?,             // which board to play (default: a random one)
-  pegs: PegCount = 9,      // pegs of each color
-  shifts: ShiftCount = 2,  // shifts for each player
-  save: cli.File?,         // save to this file, now and after every move and undo
+  red: Seat?,           // who plays Red, and moves first (human by default)
+  blue: Seat?,          // who plays Blue (normal by default)
+  board: Int?,          // which board to play (default: a random one)
+  pegs: PegCount?,      // pegs of each color (9 by default)
+  shifts: ShiftCount?,  // shifts for each player (2 by default)
+  save: cli.File?,      // save to this file, now and after every move and undo
+  load: cli.File?,      // resume this saved game, with its own seats unless you give them
 }
+  where load is none or board is none, "--board can't be used with --load",
+    load is none or pegs is none, "--pegs can't be used with --load",
+    load is none or shifts is none, "--shifts can't be used with --load"
 
 Options is cli.Cli {
   red as "--red",
@@ -27,7 +31,8 @@ Options is cli.Cli {
   board as "--board N",
   pegs as "--pegs N",
   shifts as "--shifts N",
-  save as "--save FILE"
+  save as "--save FILE",
+  load as "--load FILE"
 }
 
 // Short enough to remember, and to type in for a rematch.
@@ -70,7 +75,6 @@ fn step(edit session: Session, edit saver: Saver, edit input: io.Reader) -> List
 
 fn play(take session: Session, take saver: Saver) {
   var input = io.stdin()
-  print_lines(session.board())
   while not session.is_finished() {
     move_count = session.history.moves.size
     var lines = step(edit session, edit saver, edit input)
@@ -85,19 +89,53 @@ fn play(take session: Session, take saver: Saver) {
   }
 }
 
-fn refuse(reason: Str) -> u8 { io.report(2, "pull-a-peg: {system.unquoted_line(reason)}") }
+type CannotStart { reason: Text }
+
+fn greeting(source: Str) -> Text { "Pull a Peg, {source}. Type \"help\" for the rules." }
+
+fn new_game(options: Options) -> (Session, List<Text>) {
+  board = options.board else Random.below(random_boards)
+  game = deal(board, options.pegs else 9, options.shifts else 2)
+  session = Session(game, options.red else :human, options.blue else :normal, output_style())
+  (session, [greeting("board {board}")] + session.board())
+}
+
+fn loaded_game(name: Str, options: Options, edit saver: Saver) -> (Session, List<Text>) {
+  text = saver.load(name) catch e { fail CannotStart { reason: e.unquoted() } }
+  saved = game_file.decode(text) catch e {
+    fail CannotStart { reason: "{name}: {wording.unsound(e)}" }
+  }
+
+  (red, blue) = (options.red else saved.red, options.blue else saved.blue)
+  session = Session.resume(saved.history, red, blue, output_style())
+  (session, [greeting("from {name}")] + session.recap())
+}
+
+// Returns the session, and the lines that open it. The save comes last, so that nothing has been
+// written if anything is refused.
+fn start(options: Options, edit saver: Saver) -> (Session, List<Text>) {
+  (session, opening) = match options.load {
+    some(file) => loaded_game(file.text(), options, edit saver)
+    none => new_game(options)
+  }
+
+  if options.save is some(file) {
+    saver.save_to(file.text(), file_text(session)) catch e {
+      fail CannotStart { reason: wording.save_error(e) }
+    }
+  }
+
+  (session, opening)
+}
 
 fn main() -> u8 {
   options = cli.read<Options>("pull-a-peg") catch e { return cli.report(with_shift_range(e)) }
-  board = options.board else Random.below(random_boards)
-  game = deal(board, options.pegs, options.shifts)
-  session = Session(game, options.red, options.blue, output_style())
   var saver = Saver()
-  if options.save is some(file) {
-    saver.save_to(file.text(), file_text(session)) catch e { return refuse(wording.save_error(e)) }
+  (session, opening) = start(options, edit saver) catch e {
+    return io.report(2, "pull-a-peg: {system.unquoted_line(e.reason)}")
   }
 
-  Console.print("Pull a Peg, board {board}. Type \"help\" for the rules.")
+  print_lines(opening)
   play(session, saver) catch e { return io.report(1, "pull-a-peg: {e}") }
 
   0

@@ -52,7 +52,7 @@ test "another bad option isn't blamed on --shifts" with scenarios {
 
 test "--help gives the range of --shifts" with scenarios {
   with_tool(() => {
-    expect run_command("--help").stdout.contains("shifts for each player (0 to 5) (2 by default)")
+    expect run_command("--help").stdout.contains("shifts for each player (2 by default) (0 to 5)")
   })
 }
 
@@ -391,6 +391,9 @@ const board_11 = """
   """
 
 const saved_transcript: [u8] = embed "../test/transcripts/saved.txt"
+const resumed_transcript: [u8] = embed "../test/transcripts/resumed.txt"
+const own_board_transcript: [u8] = embed "../test/transcripts/own_board.txt"
+const finished_transcript: [u8] = embed "../test/transcripts/finished.txt"
 const typed_with_save = "moves\nh\nSAVE  My Game.txt \nshift D 4 5\npull A\nundo\nmoves\nquit\n"
 
 test "a saved file has the seats, the starting pegs and the moves that stand" with scenarios {
@@ -511,5 +514,113 @@ test "whatever fails, the file is a whole save, and no other file is harmed" wit
     if process.exit_code() == 0 and not process.stdout().contains("Can't save to a.") {
       expect read_file("a") == saves[3]
     }
+  })
+}
+
+test "a loaded game plays on, and undo reaches back into it" with scenarios {
+  with_tool(() => {
+    _ = run_command("--board 11 --blue easy", input: typed_with_save)
+    run = run_command("--load 'My Game.txt' --save 'My Game.txt'", input: "undo\npull F\nmoves\n")
+    expect run == CommandResult { stdout: resumed_transcript.utf8_lossy() }
+    expect read_file("My Game.txt")
+      == board_11.replace("blue human", "blue easy") + "pull H\npull p\npull F\npull q\n"
+  })
+}
+
+const own_board = """
+  red human
+  blue human
+  shifts 1
+  peg A 2 8
+  peg B 10 8
+  peg C 10 2
+  peg D 2 2
+  peg E 4 7
+  peg n 6 5
+  peg o 8 4
+
+  """
+
+const own_moves = "pull A\nshift o 8 3\nshift n 7 5\npass\npull C\npull o\npull B\npull n\n"
+
+test "a board that's written by hand is played to its end, and saved tidily" with scenarios {
+  own = "RED human\r\nblue  human\r\nshifts 1\r\n\r\npeg o 8 4\r\npeg D 2 2\r\npeg c 10 2\r\n"
+    + "peg B 10 8\r\npeg A 2 8\r\npeg N 6 5\r\npeg E 4 7\r\n\r\na\r\nshift o to 8, 3\r\n"
+  typed = "save\nsave letter.txt\nsave nowhere/game.txt\n"
+    + "shift n 7 5\npull C\npull o\npull B\npull n\n"
+  with_tool(() => {
+    write_file("own.txt", own)
+    write_file("letter.txt", "Keep this.\n")
+    expect run_command("--load own.txt --save played.txt", input: typed)
+      == CommandResult { stdout: own_board_transcript.utf8_lossy() }
+    expect read_file("played.txt") == own_board + own_moves
+    expect read_file("own.txt") == own and read_file("letter.txt") == "Keep this.\n"
+  })
+}
+
+test "a finished game is shown with its result" with scenarios {
+  with_tool(() => {
+    write_file("played.txt", own_board + own_moves)
+    expect run_command("--load played.txt", input: each("", "undo\n"))
+      == CommandResult { stdout: finished_transcript.utf8_lossy() }
+  })
+}
+
+test "loading saves nothing, but lets the file be saved by that very name" with scenarios {
+  with_tool(() => {
+    write_file("a", own_board)
+    expect run_command("--load a", input: "a\nsave ./a\n").stdout.contains("./a already exists.")
+    expect run_command("--load a --save ./a").stderr == "pull-a-peg: ./a already exists.\n"
+    expect read_file("a") == own_board
+    expect run_command("--load a", input: "a\nsave a\n").stdout.contains("\nSaving to a.\n")
+    expect read_file("a") == own_board + "pull A\n"
+  })
+}
+
+test "--red and --blue override the file's seats, and are saved" with scenarios {
+  (options, seats) = each(
+    ("", "red hard\nblue easy"),
+    ("--red human", "red human\nblue easy"),
+    ("--blue normal", "red hard\nblue normal"),
+  )
+  with_tool(() => {
+    write_file("a", own_board.replace("red human\nblue human", "red hard\nblue easy") + own_moves)
+    _ = run_command("--load a --save b {options}")
+    expect read_file("b") == own_board.replace("red human\nblue human", seats) + own_moves
+  })
+}
+
+test "a file that's unsound or unreadable is refused, with its name and the reason" with scenarios {
+  (text, reason) = each(
+    (
+      own_board + "\npull A\nshift o 8 3\nshift n 7 5\nshift o 8 4\n",
+      "line 15: You have no shifts left.",
+    ),
+    (own_board + own_moves + "pass\n", "line 19: The game is over."),
+    (own_board + "shift o 13 3\n", "line 11: Columns run from 1 to 12, and rows from 1 to 9."),
+    (own_board + "peg e 1 1\n", "line 11: There's already a peg E."),
+    (own_board + "peg F 2 2\n", "line 11: There's already a peg at (2, 2)."),
+    ("blue easy\n", "line 1: Expected \"red\", and then human, easy, normal or hard."),
+    ("red human\nblue easy\n", "The file ends before it has given both seats and the shifts."),
+    (
+      "red human\nblue hard\nshifts 2\npeg A 1 1\npeg n 3 2\npeg B 7 4\n",
+      "The pegs enclose no area.",
+    ),
+    ("", "no such file or folder"),
+  )
+  with_tool(() => {
+    if not text.is_empty() { write_file("My Game", text) }
+    expect run_command("--load 'My Game' --save b")
+      == CommandResult { exit_code: 2, stderr: "pull-a-peg: My Game: {reason}\n" }
+    expect read_file("b") is none
+  })
+}
+
+test "an option that deals a board is refused with --load, even at its default" with scenarios {
+  (option, value) = each(("--board", 11), ("--pegs", 9), ("--shifts", 2))
+  with_tool(() => {
+    write_file("own.txt", own_board)
+    stderr = "pull-a-peg: {option} can't be used with --load (see --help)\n"
+    expect run_command("--load own.txt {option} {value}") == CommandResult { exit_code: 2, stderr }
   })
 }

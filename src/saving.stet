@@ -14,6 +14,13 @@ pub fn Saver.new() -> Saver { Saver {} }
 // The player may save wherever their own account can.
 fn path_of(name: Str) -> Path { system.any_path(name) }
 
+// Reads a file, which this run may then save to.
+pub fn Saver.load(edit self, name: Str) -> Text {
+  bytes = io.read(path_of(name))
+  @own_names.add(name)
+  bytes.utf8_lossy()
+}
+
 // Writes the file, and makes it the one that `rewrite` keeps up to date.
 pub fn Saver.save_to(edit self, name: Str, text: Str) {
   if @own_names.has(name) { replace_file(name, text) } else { create_file(name, text) }

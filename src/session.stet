@@ -28,7 +28,11 @@ pub fn Session.new(
   blue: Seat = :human,
   style: Style = :plain,
 ) -> Session {
-  Session { history: History(game), red, blue, style }
+  Session.resume(History(game), red, blue, style)
+}
+
+pub fn Session.resume(take history: History, red: Seat, blue: Seat, style: Style) -> Session {
+  Session { history, red, blue, style }
 }
 
 fn Session.seat(self, color: Color) -> Seat {
@@ -45,6 +49,13 @@ spec fn Session.asks(self, game: Game) -> Bool {
 
 pub fn Session.is_finished(self) -> Bool { @has_quit or @history.game.is_over() }
 pub fn Session.board(self) -> List<Text> { diagram.draw(@history.game, style: @style) }
+
+// The moves so far and the board, with the result if there is one.
+pub fn Session.recap(self) -> List<Text> {
+  var lines = wording.move_list(@history) + @board()
+  if @history.game.is_over() { lines.push(wording.outcome(@history.game)) }
+  lines
+}
 
 pub fn Session.prompt(self) -> Text {
   claim terminates

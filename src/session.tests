@@ -202,3 +202,21 @@ test "every diagram in a colored session is colored" {
     expect session.respond(line).any(printed => printed.contains("\u{1b}[1;91mA"))
   }
 }
+
+test "a loaded move counts as typed if a person plays its color, and had a choice" {
+  var history = History(board([('A', 1, 1), ('n', 9, 1), ('o', 9, 9), ('p', 1, 9), ('q', 5, 1)]))
+  moves: List<Move> = [:pull('A'), :pull('n'), :pass]
+  for move in moves { history.play(move) }
+  (red, blue, kept) =
+    each((Seat.human, Seat.human, 1), (:human, :easy, 0), (:easy, :human, 1), (:easy, :easy, 3))
+  var session = Session.resume(history, red, blue, :plain)
+  _ = session.respond("undo")
+  expect session.history.moves == history.moves[..kept]
+}
+
+test "a pass counts as typed if its player could have shifted" {
+  var history = History(board([('n', 1, 1), ('o', 5, 1), ('p', 1, 5), ('A', 2, 2)]))
+  history.play(:pass)
+  var session = Session.resume(history, :human, :easy, :plain)
+  expect session.respond("undo")[1] == "Red takes back a move."
+}

@@ -1,6 +1,7 @@
 // The sentences that the game says.
 import ./command { Mistake }
-import ./game { Game, Move, Peg, Refusal }
+import ./game { Game, Move, Peg, Refusal, max_shifts }
+import ./game_file { Fault, Unsound }
 import ./grid { Hole, area_text, columns, rows }
 import ./history { History }
 import ./saving { SaveError }
@@ -98,5 +99,27 @@ pub fn save_error(reason: SaveError) -> Text {
   match reason {
     :already_exists(name) => "{name} already exists."
     :cannot_write(name) => "Can't save to {name}."
+  }
+}
+
+pub fn unsound(reason: Unsound) -> Text {
+  match reason {
+    :bad_line(number, what) => "line {number}: {fault(what)}"
+    :ends_early => "The file ends before it has given both seats and the shifts."
+    :no_area => "The pegs enclose no area."
+  }
+}
+
+fn fault(reason: Fault) -> Text {
+  match reason {
+    :not_a_seat(color) => "Expected \"{color.name}\", and then human, easy, normal or hard."
+    :not_shifts => "Expected \"shifts\", and then a number from 0 to {max_shifts}."
+    :not_a_peg => "Expected a letter, a column and a row, as in \"peg A 5 9\"."
+    :not_a_move => "Expected a move, as in \"pull A\", or a peg before the first move."
+    :off_the_board => mistake(:off_the_board)
+    :repeated_letter(letter) => "There's already a peg {letter}."
+    :repeated_hole(hole) => "There's already a peg at {place(hole)}."
+    :no_area_to_play_in => "The game is over. The pegs above this move enclose no area."
+    :illegal(why) => refusal(why)
   }
 }
