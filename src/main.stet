@@ -20,10 +20,12 @@ data Options {
   shifts: ShiftCount?,  // shifts for each player (2 by default)
   save: cli.File?,      // save to this file, now and after every move and undo
   load: cli.File?,      // resume this saved game, with its own seats unless you give them
+  turn: Int?,           // with --load, resume just before move N, and drop it and the later ones
 }
   where load is none or board is none, "--board can't be used with --load",
     load is none or pegs is none, "--pegs can't be used with --load",
-    load is none or shifts is none, "--shifts can't be used with --load"
+    load is none or shifts is none, "--shifts can't be used with --load",
+    load is not none or turn is none, "--turn needs --load"
 
 Options is cli.Cli {
   red as "--red",
@@ -32,7 +34,8 @@ Options is cli.Cli {
   pegs as "--pegs N",
   shifts as "--shifts N",
   save as "--save FILE",
-  load as "--load FILE"
+  load as "--load FILE",
+  turn as "--turn N"
 }
 
 // Short enough to remember, and to type in for a rematch.
@@ -102,8 +105,18 @@ fn new_game(options: Options) -> (Session, List<Text>) {
 
 fn loaded_game(name: Str, options: Options, edit saver: Saver) -> (Session, List<Text>) {
   text = saver.load(name) catch e { fail CannotStart { reason: e.unquoted() } }
-  saved = game_file.decode(text) catch e {
+  var saved = game_file.decode(text) catch e {
     fail CannotStart { reason: "{name}: {wording.unsound(e)}" }
+  }
+
+  if options.turn is some(turn) {
+    count = saved.history.moves.size
+    if count == 0 {
+      fail CannotStart { reason: "--turn needs a move, and {name} has none" }
+    }
+
+    if turn < 1 or turn > count { fail CannotStart { reason: "--turn must be 1 to {count}" } }
+    saved.history.rewind(turn - 1)
   }
 
   (red, blue) = (options.red else saved.red, options.blue else saved.blue)

@@ -394,6 +394,7 @@ const saved_transcript: [u8] = embed "../test/transcripts/saved.txt"
 const resumed_transcript: [u8] = embed "../test/transcripts/resumed.txt"
 const own_board_transcript: [u8] = embed "../test/transcripts/own_board.txt"
 const finished_transcript: [u8] = embed "../test/transcripts/finished.txt"
+const retried_transcript: [u8] = embed "../test/transcripts/retried.txt"
 const typed_with_save = "moves\nh\nSAVE  My Game.txt \nshift D 4 5\npull A\nundo\nmoves\nquit\n"
 
 test "a saved file has the seats, the starting pegs and the moves that stand" with scenarios {
@@ -622,5 +623,45 @@ test "an option that deals a board is refused with --load, even at its default" 
     write_file("own.txt", own_board)
     stderr = "pull-a-peg: {option} can't be used with --load (see --help)\n"
     expect run_command("--load own.txt {option} {value}") == CommandResult { exit_code: 2, stderr }
+  })
+}
+
+test "--turn resumes before a move, and undo skips the computer's loaded moves" with scenarios {
+  with_tool(() => {
+    write_file("played.txt", own_board + own_moves)
+    expect run_command("--load played.txt --turn 5 --red easy", input: "undo\nundo\nmoves\n")
+      == CommandResult { stdout: retried_transcript.utf8_lossy() }
+    expect read_file("played.txt") == own_board + own_moves
+  })
+}
+
+test "--turn takes each move's number, and keeps just the moves before it" with scenarios {
+  turn = each(1..=8)
+  with_tool(() => {
+    write_file("a", own_board + own_moves)
+    write_file("cut", own_board + own_moves.lines()[..turn - 1].join("\n"))
+    run = run_command("--load a --turn {turn} --save a")
+    expect run.stdout.replace("from a.", "from cut.") == run_command("--load cut --save cut").stdout
+    expect run.exit_code == 0 and read_file("a") == read_file("cut")
+  })
+}
+
+test "a --turn that's refused changes no file" with scenarios {
+  (moves, options, reason) = each(
+    (own_moves, "--load a --turn {each(0, -1, 9)}", "--turn must be 1 to 8"),
+    (own_moves, "--load a --turn x", "--turn has to be an integer (see --help)"),
+    (own_moves, "--turn 1", "--turn needs --load (see --help)"),
+    ("", "--load a --turn 1", "--turn needs a move, and a has none"),
+    (
+      "\npull A\nshift o 8 3\nshift n 7 5\nshift o 8 4\n",
+      "--load a --turn 2",
+      "a: line 15: You have no shifts left.",
+    ),
+  )
+  with_tool(() => {
+    write_file("a", own_board + moves)
+    expect run_command("{options} --save {each("a", "b")}")
+      == CommandResult { exit_code: 2, stderr: "pull-a-peg: {reason}\n" }
+    expect read_file("a") == own_board + moves and read_file("b") is none
   })
 }
