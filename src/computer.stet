@@ -1,6 +1,6 @@
 // The computer's play: an alpha-beta search through the layers of pegs.
 import ./band { area_limit }
-import ./game { Game, Move }
+import ./game { Color, Game, Move }
 import ./grid { Halves, columns, rows }
 
 // `depth` is how many turns it looks ahead, counting its own. The gains that a deep search finds in
@@ -19,6 +19,27 @@ const shortlist_size = 12
 
 // A move, and the lead that the player who makes it can expect.
 data Choice { move: Move, lead: Halves }
+
+// All that decides how a search goes on: the holes of each color's pegs, a bit for each, whose turn
+// it is, and how many turns are left.
+data Outlook { holes: [[u16; rows]; 2], turn: Color, depth: Int }
+
+// What's known so far of how much the player to move can add to their lead.
+data Gain { least: Change = -2 * area_limit, most: Change = 2 * area_limit }
+type Change = Int where -2 * area_limit <= it <= 2 * area_limit
+
+// Where one color has most of the pegs, there's little to prune, and the same pulls come up in
+// every order. Without this, such a board would take hours.
+type Memory = Map<Outlook, Gain>
+
+fn outlook(game: Game, depth: Int) -> Outlook {
+  var holes = [[u16(0); rows]; 2]
+  for peg in game.pegs {
+    holes[Int(peg.color)][peg.hole.y - 1] |= u16(1) << peg.hole.x
+  }
+
+  Outlook { holes, turn: game.turn, depth }
+}
 
 pub fn choose(game: Game, level: Level) -> Move {
   require not game.is_over()
@@ -97,9 +118,9 @@ fn best_of(game: Game, moves: [Move], depth: Int) -> Choice {
   proved require game.band.area() != 0, depth >= 0, every move in moves { game.allows(move) }
   claim moves.has(result.move) and result.lead.abs() <= area_limit
 
-  var best = Choice { move: moves[0], lead: -beyond_any_lead }
+  var best = Choice { move: moves[0], lead: -beyond_any_lead }, memory = Memory()
   for move in moves {
-    lead = -search(after(game, move), depth - 1, -beyond_any_lead, -best.lead)
+    lead = -search(after(game, move), depth - 1, -beyond_any_lead, -best.lead, edit memory)
     if lead > best.lead { best = Choice { move, lead } }
   }
 
@@ -108,11 +129,18 @@ fn best_of(game: Game, moves: [Move], depth: Int) -> Choice {
 
 // The lead of the player to move after `depth` more turns, if both pull their best and neither
 // shifts. A result that isn't between `floor` and `ceiling` is only a bound.
-fn search(game: Game, depth: Int, floor: Halves, ceiling: Halves) -> Halves {
-  proved require floor > Int.min_value(), ceiling > Int.min_value()
-  claim result.abs() <= max(area_limit, max(floor.abs(), ceiling.abs()))
+fn search(game: Game, depth: Int, floor: Halves, ceiling: Halves, edit memory: Memory) -> Halves {
+  proved require floor.abs() <= area_limit, ceiling.abs() <= area_limit
+  claim result.abs() <= area_limit
 
-  if depth <= 0 or game.is_over() { return game.lead(game.turn) }
+  lead = game.lead(game.turn)
+  if depth <= 0 or game.is_over() { return lead }
+
+  key = outlook(game, depth)
+  var gain = memory.get(key) else Gain {}
+  if lead + gain.most <= floor { return floor }
+  if lead + gain.least >= ceiling { return ceiling }
+  if gain.least == gain.most { return lead + gain.least }
 
   // Trying the largest prizes first rules out the most.
   var positions = plain_moves(game).map(move => after(game, move))
@@ -120,14 +148,20 @@ fn search(game: Game, depth: Int, floor: Halves, ceiling: Halves) -> Halves {
 
   var best = floor
   for next in positions {
-    best = max(best, -search(next, depth - 1, -ceiling, -best))
+    best = max(best, -search(next, depth - 1, -ceiling, -best, edit memory))
     if best >= ceiling { break }
   }
 
+  if best > floor { gain.least = best - lead }
+  if best < ceiling { gain.most = best - lead }
+  memory[key] = gain
   best
 }
 
 // Whether the scores stay within `margin` of each other after `depth` turns of the best pulls.
 pub fn is_even(game: Game, depth: Size, margin: Halves) -> Bool {
-  search(game, depth, -margin - 1, margin + 1).abs() <= margin
+  require 0 <= margin < area_limit
+
+  var memory = Memory()
+  search(game, depth, -margin - 1, margin + 1, edit memory).abs() <= margin
 }

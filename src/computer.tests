@@ -29,6 +29,26 @@ test "pruning never changes the answer" (first: Hole, others: [(Hole, Bool); 9],
   expect best.lead == -minimax(game.after(best.move), depth - 1)
 }
 
+test "remembering positions never changes the answer, however uneven the colors" {
+  var rng = random.new(each(0..4))
+  (red_count, depth) = (each(4..=8), each(5, 16))
+  var pegs = deal.scatter(edit rng, 4)
+  for index in 0..pegs.size {
+    pegs[index].color = if index < red_count { :red } else { :blue }
+  }
+
+  game = Game.new(pegs, shifts: 0)
+  expect best_of(game, plain_moves(game), depth).lead == minimax(game, depth)
+}
+
+test "hard soon finds a move when one color has all eleven pegs" {
+  corners = [(5, 1), (8, 1), (11, 3), (12, 6), (9, 9), (5, 9), (2, 7), (1, 4), (2, 2), (11, 8)]
+  var pegs: List<(Char, Int, Int)> = [('K', 6, 5)]
+  for index, (x, y) in corners { pegs.push((Char('A' + u8(index)), x, y)) }
+  game = board(pegs)
+  expect best_of(game, plain_moves(game), depth: 22).lead == game.starting_area
+}
+
 test "a board is even just when the best pulls end within the margin" (
   first: Hole,
   others: [(Hole, Bool); 7],
@@ -119,7 +139,10 @@ test "a shift that wins the game is spent, however little it gains" {
 }
 
 // Whether the best pulls win (1), draw (0) or lose (-1) for the player to move.
-fn result_of_pulls(game: Game) -> Int { search(game, depth: 100, floor: -1, ceiling: 1).sign() }
+fn result_of_pulls(game: Game) -> Int {
+  var memory = Memory()
+  search(game, 100, -1, 1, edit memory).sign()
+}
 
 // The best result of any legal move, if only pulls follow it.
 fn sure_result(game: Game) -> Int {
