@@ -12,6 +12,12 @@ import ./session { Seat, Session }
 import ./wording
 
 // Pull a Peg: pull your pegs from a stretched rubber band, and score the area that it sweeps.
+//
+// In play, "moves" lists the moves, and "save FILE" saves as --save does.
+// A save won't replace a file unless this run loaded or saved it by that name.
+// A file has the lines "red human", "blue easy" and "shifts 2", then pegs such
+// as "peg A 5 9" (column, row), then moves such as "pull A". You may write one.
+// --load can't be used with --board, --pegs or --shifts.
 data Options {
   red: Seat?,           // who plays Red, and moves first (human by default)
   blue: Seat?,          // who plays Blue (normal by default)

@@ -665,3 +665,12 @@ test "a --turn that's refused changes no file" with scenarios {
     expect read_file("a") == own_board + moves and read_file("b") is none
   })
 }
+
+test "help and --help both cover listing, saving, loading and the file" with scenarios {
+  with_tool(() => {
+    printed = run_command(each("--help", "--board 1 --pegs 2"), input: "help\n").stdout
+    for words in ["moves", "save FILE", "--save FILE", "--load FILE", "--turn N", "peg A 5 9"] {
+      expect printed.contains(words)
+    }
+  })
+}

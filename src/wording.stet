@@ -7,15 +7,16 @@ import ./history { History }
 import ./saving { SaveError }
 
 pub const help = """
-  Red has the capital letters, and Blue the small ones. Pegs in [brackets] touch the band.
-  Pull one of yours, and you score the area that the band sweeps as it snaps in.
-  When no area is left, the higher score wins.
+  Red has the capital letters, and Blue the small ones. Pegs in [brackets]
+  touch the band. Pull one of yours, and you score the area that the band
+  sweeps as it snaps in. When no area is left, the higher score wins.
 
     pull A        pull your peg A (just "a" will do)
-    shift C 5 4   spend a shift: move inner peg C, of either color, to the dot at
-                  column 5, row 4
+    shift C 5 4   spend a shift: move inner peg C, of either color, to the dot
+                  at column 5, row 4
     pass          give up your turn, if you have nothing to pull
-    peek A        see what a pull would do, or a shift, as in "peek shift C 5 4"
+    peek A        see what a pull would do, or a shift, as in
+                  "peek shift C 5 4"
     hint          ask the computer what it would play
     undo          take back the last move typed, and any reply by the computer
     moves         list the moves so far, with the scores after each
@@ -23,6 +24,15 @@ pub const help = """
     show          draw the board again
     help          show this
     quit          leave the game
+
+  A save won't replace a file unless this run loaded or saved it by that name.
+  Start with --save FILE to save from the first move, or --load FILE to resume.
+  With --load, --turn N goes back to just before move N, --red and --blue
+  change the seats, and undo reaches back into the loaded moves.
+
+  To set out your own board, write a file of "red human", "blue easy" and
+  "shifts 2", then pegs such as "peg A 5 9" (column, row), then any moves such
+  as "pull A", each on a line of its own. A to M are Red's, and n to z Blue's.
   """
 
 fn peg_list(pegs: [Peg]) -> Text { pegs.map(peg => "{peg.letter}").join(" ") }

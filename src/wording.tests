@@ -15,3 +15,5 @@ test "the report of a pull names just the pegs that it exposes, on one line" {
     }
   }
 }
+
+expect help.lines().all(line => line.char_count() <= 79)
