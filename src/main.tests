@@ -1,7 +1,7 @@
 // These tests run the real main on a simulated machine.
 import server/scenarios {
-  CommandResult, HostProcess, becomes_true, main_host, read_file, run_command, start_command,
-  write_file,
+  CommandResult, HostProcess, becomes_true, check_all_or_nothing, main_host, read_file, run_command,
+  start_command, write_file,
 }
 import file_details
 import ./command
@@ -487,37 +487,6 @@ test "a failed rewrite says so after its move or undo, and the next tries again"
   })
 }
 
-// The disk and the processes are sound here, so the answer is exact. The next test has the faults.
-test "of two runs that save to one new name at once, just one gets it" with scenarios {
-  with_tool(() => simulate(except: [:crash, :power_loss, :error], () => {
-    runs =
-      ["h", "a"].map(peg => start_command("--board 11 --blue human --save a", piped_input: peg))
-    codes = runs.map(run => run.wait_for_exit(1m))
-    expect codes == [0, 2] or codes == [2, 0]
-    expect read_file("a") == board_11 + if codes[0] == 0 { "pull H\n" } else { "pull A\n" }
-  }))
-}
-
-test "whatever fails, the file is a whole save, and no other file is harmed" with scenarios {
-  saves = ["", "pull H\n", "pull H\npull p\n", "pull H\npull q\n"].map(moves => board_11 + moves)
-  with_tool(() => {
-    write_file("letter", "Keep this.\n")
-    process = start_command("--board 11 --blue human --save a")
-    _ = reply_to(process, "moves")
-    simulate(() => {
-      process.type_text("h\nsave letter\np\nundo\nq\n")
-      process.close_input()
-      _ = process.wait_for_exit(1h)
-    })
-
-    expect read_file("a") is some(text) and saves.has(text)
-    expect read_file("letter") == "Keep this.\n"
-    if process.exit_code() == 0 and not process.stdout().contains("Can't save to a.") {
-      expect read_file("a") == saves[3]
-    }
-  })
-}
-
 test "a loaded game plays on, and undo reaches back into it" with scenarios {
   with_tool(() => {
     _ = run_command("--board 11 --blue easy", input: typed_with_save)
@@ -672,5 +641,44 @@ test "help and --help both cover listing, saving, loading and the file" with sce
     for words in ["moves", "save FILE", "--save FILE", "--load FILE", "--turn N", "peg A 5 9"] {
       expect printed.contains(words)
     }
+  })
+}
+
+// The disk and the processes are sound here, so the answer is exact. The next test has the faults.
+test "of two runs that save to one new name at once, just one gets it" with scenarios {
+  with_tool(() => simulate(except: [:crash, :power_loss, :error], () => {
+    write_file("own", own_board)
+    runs = ["b", "a"].map(peg => start_command("--load own --save a", piped_input: peg))
+    codes = runs.map(run => run.wait_for_exit(1m))
+    expect codes == [0, 2] or codes == [2, 0]
+    expect read_file("a") == own_board + if codes[0] == 0 { "pull B\n" } else { "pull A\n" }
+  }))
+}
+
+test "whatever fails, the file is a whole save, and no other file is harmed" with scenarios {
+  saves = ["", "pull A\n", "pull A\nshift o 8 3\n", "pull A\npass\n"].map(it => own_board + it)
+  with_tool(() => {
+    write_file("own", own_board)
+    write_file("letter", "Keep this.\n")
+    process = start_command("--load own --save a")
+    _ = reply_to(process, "moves")
+    simulate(() => {
+      process.type_text("a\nsave letter\nshift o 8 3\nundo\npass\n")
+      process.close_input()
+      _ = process.wait_for_exit(1h)
+    })
+
+    expect read_file("a") is some(text) and saves.has(text)
+    expect read_file("letter") == "Keep this.\n" and read_file("own") == own_board
+    if process.exit_code() == 0 and not process.stdout().contains("Can't save to a.") {
+      expect read_file("a") == saves[3]
+    }
+  })
+}
+
+test "a save at the start happens completely or not at all" with scenarios {
+  with_tool(() => {
+    write_file("a", own_board + own_moves)
+    check_all_or_nothing("--load a --red easy --save a")
   })
 }

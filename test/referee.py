@@ -2,7 +2,7 @@
 """Plays whole games against the built program through a pipe, a line at a time.
 
 It reads the pegs off each diagram, and checks every move, prompt and printed number with rules and
-geometry of its own.
+geometry of its own. Each game is saved as it goes, and the file is checked and loaded again.
 """
 import os
 import random
@@ -103,12 +103,30 @@ def choose(prompt, diagram, pegs, rng):
     return rng.choice(offered[1].split()) if offered else "pass"
 
 
+def peg_lines(pegs):
+    return [f"peg {peg} {x} {y}" for peg, (x, y) in sorted(pegs.items())]
+
+
+def check_save(saved, listing, pegs, scores, shifts, last_line):
+    """The file has just these lines after its seats, and loads as the position that was reached."""
+    with open("save") as file:
+        assert file.read().split("\n")[2:] == saved + [""]
+    command = [os.environ["PROGRAM"], "--load", "save", "--red", "human", "--blue", "human"]
+    lines = subprocess.check_output(command, input="", text=True).splitlines()[1:]
+    listing = listing or ["No moves yet."]
+    end = lines.index(last_line)
+    assert lines[: len(listing)] == listing
+    check_diagram(lines[len(listing) : end], pegs, scores, shifts)
+
+
 def play(board, options, shifts_each=2):
-    command = [os.environ["PROGRAM"], "--board", str(board), *options.split()]
+    source = [] if "--load" in options else ["--board", str(board)]
+    command = [os.environ["PROGRAM"], *source, *options.split(), "--save", "save"]
     program = subprocess.Popen(command, stdin=subprocess.PIPE, stdout=subprocess.PIPE, text=True)
     rng = random.Random(board)
     pegs, scores, lines = None, {"Red": 0, "Blue": 0}, []
     mover, rival, shifts = "Red", "Blue", {"Red": shifts_each, "Blue": shifts_each}
+    saved, listing = None, []
 
     for line in program.stdout:
         line = line.rstrip("\n")
@@ -121,8 +139,11 @@ def play(board, options, shifts_each=2):
         if any(lines):
             diagram = lines
             pegs = pegs or dict(read_marks(diagram, "[A-Za-z]"))
+            saved = saved or [f"shifts {shifts_each}", *peg_lines(pegs)]
             check_diagram(diagram, pegs, scores, shifts)
         lines = []
+        if is_prompt or is_end:
+            check_save(saved, listing, pegs, scores, shifts, line)
 
         assert bool(is_end) == (area(pegs) == 0)
         if is_prompt:
@@ -139,14 +160,19 @@ def play(board, options, shifts_each=2):
                 assert exposed.split() == exposed_by(pegs, peg)
                 scores[mover] += prize
                 del pegs[peg]
+                saved.append(f"pull {peg}")
             elif verb == "shifts":
                 hole = tuple(map(int, re.findall(r"\d+", line)))
                 assert peg in set(pegs) - touching(pegs) and hole in open_holes(pegs)
                 assert shifts[mover] > 0
                 shifts[mover] -= 1
                 pegs[peg] = hole
+                saved.append(f"shift {peg} {hole[0]} {hole[1]}")
             else:
                 assert not pulls(pegs, mover)
+                saved.append("pass")
+            red, blue = float(scores["Red"]), float(scores["Blue"])
+            listing.append(f"{len(listing) + 1}. {line} Red {red:g}, Blue {blue:g}.")
             mover, rival = rival, mover
 
     lead = scores["Red"] - scores["Blue"]
@@ -154,6 +180,17 @@ def play(board, options, shifts_each=2):
     final = [Fraction(n) for n in re.findall(r"\d+(?:\.5)?", line)]
     assert final == sorted(set(scores.values()), reverse=True)
     assert area(pegs) == 0 and program.wait() == 0
+    os.remove("save")
+
+
+def play_own_board(seed, red_count, blue_count, holes, options):
+    rng = random.Random(seed)
+    letters = "ABCDEFGHIJKLM"[:red_count] + "nopqrstuvwxyz"[:blue_count]
+    lines = peg_lines(dict(zip(letters, rng.sample(holes, len(letters)))))
+    rng.shuffle(lines)
+    with open("own", "w") as file:
+        file.write("\n".join(["red hard", "blue hard", "shifts 5", *lines, ""]))
+    play(seed, f"--load own {options}", shifts_each=5)
 
 
 for board in range(4):
@@ -164,3 +201,10 @@ for board in range(4):
 
 # This board starts with a pull that exposes six pegs.
 play(335, "--pegs 13 --shifts 5 --blue human", shifts_each=5)
+
+# No deal is as uneven as these, or puts every peg on the band. They're the slowest to search.
+all_holes = [(x, y) for x in range(1, 13) for y in range(1, 10)]
+for seed, counts in enumerate([(13, 0), (0, 11), (10, 1), (3, 13)]):
+    play_own_board(seed, *counts, all_holes, "")
+    play_own_board(seed, *counts, all_holes, "--red human --blue human")
+play_own_board(0, 13, 13, [(x, y) for x, y in all_holes if x in (1, 12) or y in (1, 9)], "")
