@@ -36,6 +36,9 @@ fn Line.bad(self, fault: Fault) -> Unsound { :bad_line(@number, fault) }
 
 // Fails with the first thing that's wrong, reading from the top.
 pub fn decode(text: Str) -> SavedGame {
+  claim terminates
+  claim never panics
+
   lines = filled_lines(text)
   red = read_seat(lines.get(0) else fail Unsound.ends_early, :red)
   blue = read_seat(lines.get(1) else fail Unsound.ends_early, :blue)
@@ -109,8 +112,24 @@ fn read_move(line: Line) -> Move {
 }
 
 fn replay(take start: Game, lines: [Line]) -> History {
+  // No move is skipped or changed, so History's claim covers every one of the lines.
+  claim if succeeds {
+    result.position(0) == old start and result.moves.size == lines.size
+  }
+
+  claim if succeeds {
+    every index, played in result.moves {
+      command.parse(lines[index].text) returns order and order == :play(played.move)
+    }
+  }
+
   var history = History(start)
-  for line in lines {
+  for at, line in lines {
+    invariant history.position(0) == old start and history.moves.size == at
+    invariant every index, played in history.moves {
+      command.parse(lines[index].text) returns order and order == :play(played.move)
+    }
+
     move = read_move(line)
     history.play(move) catch e { fail line.bad(:illegal(e)) }
   }

@@ -17,6 +17,12 @@ spec fn leads_to(played: Played, position: Game) -> Bool {
     and next == position
 }
 
+pub spec fn adds(move: Move, before: History, after: History) -> Bool {
+  before.game.after(move) returns next
+    and after.game == next
+    and after.moves == before.moves + [Played { before: before.game, move }]
+}
+
 pub fn History.new(take game: Game) -> History { History { moves: [], game } }
 
 // The position after this many moves.
@@ -28,6 +34,11 @@ pub fn History.position(self, count: Int) -> Game {
 
 // Makes a move, or fails with a Refusal.
 pub fn History.play(edit self, move: Move) {
+  spec before = old self
+
+  claim succeeds == (before.game.band.area() != 0 and before.game.allows(move))
+  claim if fails { self == before } else { adds(move, before, self) }
+
   next = @game.after(move)
   @moves.push(Played { before: replace(edit @game, next), move })
 }
@@ -38,4 +49,13 @@ pub fn History.rewind(edit self, count: Int) {
 
   @game = @position(count)
   @moves.truncate(count)
+}
+
+// So a file needs only the start and the moves: they settle every peg, score, shift and turn.
+pub proof fn moves_settle_the_game(a: History, b: History, count: Int) {
+  require 0 <= count <= a.moves.size, a.moves.size == b.moves.size, a.position(0) == b.position(0)
+  require every index in 0..count { a.moves[index].move == b.moves[index].move }
+  claim a.position(count) == b.position(count)
+
+  if count > 0 { moves_settle_the_game(a, b, count - 1) }
 }

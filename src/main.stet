@@ -70,6 +70,8 @@ fn file_text(session: Session) -> Text {
 
 // Plays a turn, or answers a typed line, and returns the lines to print.
 fn step(edit session: Session, edit saver: Saver, edit input: io.Reader) -> List<Text> {
+  proved require session.history.game.band.area() != 0
+
   if session.play_unasked() is some(lines) { return lines }
   Console.print(session.prompt())
   line = match input.read_line() {

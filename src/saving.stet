@@ -8,6 +8,7 @@ pub type Saver {
   own_names: Set<Text> = Set(),  // The files that this run may replace, spelled as they were given.
   current: Text? = none,         // The file that follows the game.
 }
+  claim if @current is some(name) { @own_names.has(name) }
 
 pub fn Saver.new() -> Saver { Saver {} }
 
@@ -16,6 +17,8 @@ fn path_of(name: Str) -> Path { system.any_path(name) }
 
 // Reads a file, which this run may then save to.
 pub fn Saver.load(edit self, name: Str) -> Text {
+  claim every own in @own_names { (old @own_names).has(own) or (succeeds and own == name) }
+
   bytes = io.read(path_of(name))
   @own_names.add(name)
   bytes.utf8_lossy()
@@ -23,12 +26,21 @@ pub fn Saver.load(edit self, name: Str) -> Text {
 
 // Writes the file, and makes it the one that `rewrite` keeps up to date.
 pub fn Saver.save_to(edit self, name: Str, text: Str) {
+  claim before replace_file(replaced, _) { (old @own_names).has(replaced) }
+  claim never uses files except [replace_file, io.save_new]
+  claim if fails { identical(self, old self) }
+  claim if succeeds { @current == name }
+  claim every own in @own_names { (old @own_names).has(own) or own == name }
+
   if @own_names.has(name) { replace_file(name, text) } else { create_file(name, text) }
   @own_names.add(name)
   @current = name
 }
 
 pub fn Saver.rewrite(self, text: Str) {
+  claim before replace_file(replaced, _) { @own_names.has(replaced) }
+  claim never uses files except [replace_file]
+
   if @current is some(name) { replace_file(name, text) }
 }
 

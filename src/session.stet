@@ -3,7 +3,7 @@ import ./command { Command, Mistake }
 import ./computer { Level }
 import ./diagram { Style }
 import ./game { Color, Game, Move, Refusal }
-import ./history { History, Played }
+import ./history { History, adds }
 import ./wording
 
 // Who plays a color: a person, or the computer at one of its levels.
@@ -87,12 +87,6 @@ pub fn Session.play_unasked(edit self) -> List<Text>? {
   }
 
   @play(move) catch _ { panic("the computer's move was refused") }
-}
-
-spec fn adds(move: Move, before: History, after: History) -> Bool {
-  before.game.after(move) returns next
-    and after.game == next
-    and after.moves == before.moves + [Played { before: before.game, move }]
 }
 
 spec fn takes_back_last_typed(session: Session, after: History) -> Bool {
