@@ -88,6 +88,8 @@ pub fn wrap(holes: [Hole]) -> Band {
   spec var heading = Step { x: 0, y: -1 }
   loop {
     decreases columns * rows - stretches.size
+
+    // Each stretch so far is a whole side of the hull.
     invariant every stretch in stretches { is_side(stretch, holes) }
 
     // The stretches make one path, from `start` to `from`.

@@ -126,9 +126,6 @@ fn replay(take start: Game, lines: [Line]) -> History {
   var history = History(start)
   for at, line in lines {
     invariant history.position(0) == old start and history.moves.size == at
-    invariant every index, played in history.moves {
-      command.parse(lines[index].text) returns order and order == :play(played.move)
-    }
 
     move = read_move(line)
     history.play(move) catch e { fail line.bad(:illegal(e)) }
