@@ -37,7 +37,7 @@
 - `save` needs a space or a tab after it. A comma is part of the file's name, and `~` isn't expanded.
 - A file's first three lines that aren't blank give `red`, `blue` and `shifts`, in that order. Every peg comes before the first move. Every pass has to be written, even one with no other choice.
 - In a file, a tab counts as a space, and commas are allowed only in moves. A byte-order mark at the start is ignored, and the last line needs no newline.
-- `--load` refuses the whole file at its first fault, even one after `--turn`. The pegs' area is checked at the first move, or at the end if there's none.
+- `--load` refuses the whole file at its first fault, even one after `--turn`. Pegs that enclose no area are reported at the line of the first move, if there is one.
 - `--turn N` drops move N and the later ones from the game. The file loses them only if it's saved to.
 - A refusal at the start prints only on standard error, changes no file, and exits with 2.
 - Commands ignore case, apart from a file's name, and an empty line redraws the board. The end of the input acts as `quit`, which exits with 0.

@@ -33,6 +33,8 @@ Build it with `stet build`, and then:
     tmp/main --blue human             # two people
     tmp/main --red hard --blue human  # the computer moves first
     tmp/main --pegs 13 --shifts 3     # more pegs and shifts for each side
+    tmp/main --save game.txt          # keep the game saved as it goes
+    tmp/main --load game.txt          # resume it
 
 `--pegs` takes 2 to 13, and is 9 by default. Boards with more than 9 pegs a side can be lopsided, since the deal checks only their first 10 turns. `--shifts` takes 0 to 5, and is 2 by default.
 
@@ -44,7 +46,39 @@ Each color is played by `human`, or by the computer at `easy` (takes the biggest
 | `shift F 9 5` | move an inner peg to column 9, row 5 |
 | `pass` | give up your turn, if you have nothing to pull |
 | `peek H`, `peek shift F 9 5` | see the board that a move would leave |
+| `moves` | list the moves that stand, with the scores after each |
+| `save game.txt` | save the game, now and after every move and undo |
 | `hint`, `undo`, `show`, `help`, `quit` | do what they say |
+
+## Saving and loading
+
+`save FILE` writes the game, and then silently rewrites the file after every move and undo. FILE is the rest of the line, and keeps its case. A later `save` switches files, and `--save FILE` saves from the start. An existing file is refused, unless this run loaded or saved it by that very name. If a write fails, the game says so and goes on, and the next move or undo tries again. A save that fails or is interrupted leaves the last one whole. An interrupted one may leave a hidden temporary file beside it.
+
+`--load FILE` lists the moves, draws the board and plays on, or gives the result of a finished game. Loading alone saves nothing.
+
+    tmp/main --load game.txt --save game.txt  # resume, and go on saving
+    tmp/main --load game.txt --turn 7         # retry from just before move 7
+    tmp/main --load game.txt --blue hard      # change who plays a color
+
+`--turn` takes 1 to the number of moves, and drops that move and the later ones. If you save to the same file, it loses them too. `undo` reaches back into loaded moves: one counts as typed if a person now plays its color, unless it was a pass with no other choice.
+
+You can write a file yourself, to set out your own board:
+
+    red human
+    blue easy
+    shifts 2
+    peg A 5 9
+    peg B 11 2
+    peg n 3 4
+    pull A
+
+The first three lines give the seats, and each side's starting shifts. The starting pegs follow in any order, with column and row. A to M are Red's, and n to z are Blue's. Any pegs that enclose some area will do, however uneven the colors. Then comes every move, passes included, as you'd type it. Case, extra spaces, blank lines and carriage returns are ignored. With all 26 pegs on the band, `hard` can take several seconds over a move.
+
+The program explains itself on standard error, changes no file and exits with 2 if:
+- the file has a bad line, a repeated letter or hole, an illegal move or a move after the end, even one that `--turn` would drop. It names the first such line.
+- the file can't be read, ends within its first three lines, or has pegs that enclose no area.
+- `--save` is refused, or fails.
+- `--board`, `--pegs` or `--shifts` comes with `--load`, or `--turn` is out of range or comes without it.
 
 ## What's proved, and what's tested
 
@@ -56,18 +90,22 @@ Proved, for every position:
 - **Prizes.** The prize worked out for a peg, yours or your rival's, is the area that the band would sweep without it, and is what pulling it now scores. The pegs that it exposes are just those that the band would newly touch.
 - **Shifts.** While area remains and you have a shift left, you can move any inner peg to any free hole strictly inside the band, and make no other shift. It costs one shift, and changes neither the band, the scores nor any other peg. Neither side ever has more than five shifts, since their type allows no more.
 - **Every game ends.** Until then there's always a legal move, and a game can't last more than two turns for each peg and each shift, plus one. Turns that are taken back don't count.
-- **Commands.** A refused move changes nothing, and nor do `peek`, `hint`, `show`, `help` or a line that isn't a command. Until the game is over, `undo` restores the position before the last move that was typed, as often as there are such moves. No command or turn changes who plays which color, and none but `quit` abandons the game.
+- **Commands.** A refused move changes nothing, and nor do `peek`, `hint`, `moves`, `show`, `help` or a line that isn't a command. Until the game is over, `undo` restores the position before the last move that was typed, as often as there are such moves, loaded ones included. It drops that move and the later ones from the game's list of moves, and each move that's played is added to it. No command or turn changes who plays which color, and none but `quit` abandons the game.
 - **The computer** always finds a legal move. A person is passed over only when passing is the one legal move.
-- **No crash or hang in play.** Answering any typed line, or playing an unasked turn, ends without a panic. That includes drawing the diagram and the prompt.
+- **No crash or hang in play.** Answering any typed line but a `save`, or playing an unasked turn, ends without a panic. That includes drawing the diagram and the prompt, but not writing the file.
+- **Loaded moves are legal.** In any game, loaded or not, each move was legal in its turn and gave the next position. Each line that's taken for a move is played, in order, or the file is refused. The same start and moves always give the same pegs, scores, shifts and turn. Making sense of any text ends without a panic.
+- **Saving spares other files.** A save replaces a file only by a name that this run has loaded or saved. For any other name, it asks for a new file. One that's refused or fails doesn't change which file is kept up to date.
 
 Where the proofs stop:
 - They take the cross product as the area of one triangle, and take it as known that those triangles tile a convex shape. Tests compare the total with a count of holes, by Pick's theorem.
 - They're about positions, and commands that have been read. Reading a line as the right command, and printing the right text, are only tested. So is naming the winner.
-- They assume that memory lasts, and that the stack holds the computer's search, which goes at most 22 turns deep. They rely on what the standard library claims, including an unproved claim about its sort.
+- They assume that memory lasts, and that the stack holds the computer's search, which goes at most 22 turns deep. They rely on what the standard library claims, including an unproved claim about its sort, and on its replacing a file whole and never creating one over another.
 
 Only tested:
 - **The diagram.** The marks of the band, the dots and the shading are compared with a slow model of the hull. test/referee.py plays the built program, and checks the pegs, dots, prizes, scores, shifts, turns and prompts with rules and geometry of its own.
 - **The diagram's width, and its lists.** No line is wider than 79 characters, plain or in color. A prize and the report of a pull name each exposed peg once, and no other. Both are checked in every position of random games, with lists of up to 16 pegs.
 - **The options and the commands:** their spelling, their ranges, their messages, which seat plays each color and at what level, the level of `hint`, and color on a terminal. Reading the input and the loop around the turns aren't proved either.
+- **The file's text.** That a saved game loads as the one you left is tested on random games, and by test/referee.py at every prompt. Sorting a file's lines into seats, pegs and moves, `--turn`, the refusals, the text of `moves` and the width of `help` are tested on examples.
+- **When files are written, and what survives.** A rewrite follows each move and undo. Simulated kills, power cuts and disk failures leave a whole save and harm no other file. Of two runs that save to one new name at once, just one gets it.
 - **The deal:** that it ends, shares the pegs evenly, and checks the balance as NOTES.md says. That its pegs have different holes and letters is also checked at run time.
-- **How well the computer plays.** Its search is compared with a plain minimax, and its levels with each other. In endgames where its rival has no shifts left, `hard`'s move is compared with every legal one.
+- **How well the computer plays.** Its search, which remembers the positions that it has seen, is compared with a plain minimax, and its levels with each other. In endgames where its rival has no shifts left, `hard`'s move is compared with every legal one.
