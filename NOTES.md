@@ -1,5 +1,8 @@
 # Notes
 
+## Open question
+- **Should a hold stop a pull too?** The band can snap onto a peg that's still held. The ticket for holds says that such a peg "stays in its hole", and that a move that would disturb it is refused. But rule 2 lets me pull any peg of mine that the band touches, and the ticket doesn't change that rule. So for now a hold stops only shifts. To stop pulls too, rule 2 would need an exception, and a player whose outer pegs are all held would need to be allowed to pass.
+
 ## Rules that must always hold
 1. The band is the convex hull of the pegs that remain.
 2. I can pull any peg of mine that the band touches, even along a straight stretch, and no other peg.
@@ -15,15 +18,22 @@
 12. No file loads unless each of its moves is legal in turn.
 13. A save that fails or is interrupted leaves the last one whole, and harms no other file.
 14. No line of `help` is wider than 79 characters.
+15. No held peg is ever shifted, by me, the computer, a hint or a loaded file.
+16. Undoing or loading gives back each hold exactly as it was.
+17. With `--hold 0`, no peg is ever held, and games play and save as they did before there were holds.
 
 ## Other rules that a player would notice
 - The board has 12 columns and 9 rows of holes, and one point is the area of one square between them.
 - Red moves first. Each side has 9 pegs unless `--pegs` says otherwise, from 2 to 13, since each color has half of the alphabet.
 - Each side has 2 shifts unless `--shifts` says otherwise, from 0 to 5. Any other value is refused with a message that gives the range, and exit code 2.
+- A peg that's shifted is held for the next N turns, counting both players' turns and passes. `--hold` sets N, from 0 to 4, and it's 0 by default. Other values are refused, as for `--shifts`, and so is `--hold` with `--load`.
+- A shift of a held peg, or a `peek` at one, is refused with `Peg F is held for 2 turns.` (or `1 turn`), counting the turn now being played. Any other reason for refusing it comes first.
+- A held peg that the band snaps onto is still listed as held, but its owner can pull it, and the hold goes with it.
+- While the game lasts and any peg is held, the panel ends with a blank line, and then a line such as `F is held for 2 turns` for each, in alphabetical order.
 - A prize line lists five exposed pegs at most. The rest follow in order, five to a line, under the first peg of the list. The later lines of the panel move down, and the board doesn't. The report of a pull stays on one line, however long.
 - Only a player with nothing to pull may pass, and may shift instead.
 - Pulling a peg along a straight stretch scores nothing, but is still a move. If it's your only outer peg, you can't pass.
-- A player who can neither pull nor shift passes without being asked.
+- The prompt offers a shift only if one is possible, so not when every inner peg is held. A player who can neither pull nor shift passes without being asked.
 - The game ends when the band encloses no area. The higher score wins, and equal scores draw. The program then exits, so `undo` can't take the last move back, though `--turn` can resume a saved game before it.
 - The same `--board` and `--pegs` always give the same scatter, in later versions too. The outer pegs are shared evenly, and Blue gets an odd one.
 - The deal skips scatters that the best pulls would make lopsided. It allows a gap of 2 points, and half a point more for each scatter that it has skipped. It ignores shifts, and with more than 9 pegs a side it checks only the first 10 turns, so those boards can be lopsided.
@@ -36,6 +46,7 @@
 - A save never replaces a file unless this run loaded or saved it by that very name, so `./game` isn't `game`. A folder or a broken link counts as an existing file. After a refused or failed `save`, any earlier saving goes on.
 - `save` needs a space or a tab after it. A comma is part of the file's name, and `~` isn't expanded.
 - A file's first three lines that aren't blank give `red`, `blue` and `shifts`, in that order. Every peg comes before the first move. Every pass has to be written, even one with no other choice.
+- A line such as `hold 2`, from 0 to 4, may come straight after `shifts`, and nowhere else. Without one, the hold is 0, and a save leaves out `hold 0`.
 - In a file, a tab counts as a space, and commas are allowed only in moves. A byte-order mark at the start is ignored, and the last line needs no newline.
 - `--load` refuses the whole file at its first fault, even one after `--turn`. Pegs that enclose no area are reported at the line of the first move, if there is one.
 - `--turn N` drops move N and the later ones from the game. The file loses them only if it's saved to.
