@@ -1,6 +1,6 @@
 // Boards for tests to share.
 import random
-import ./game { Game, Move, Peg, max_shifts }
+import ./game { Game, Hold, Move, Peg, max_shifts }
 import ./grid { Hole, all_holes }
 
 // Capital letters are red, and small ones are blue. Each side has one shift.
@@ -22,6 +22,9 @@ pub fn board(pegs: [(Char, Int, Int)]) -> Game {
 pub fn square() -> Game {
   board([('A', 1, 1), ('B', 5, 5), ('C', 3, 1), ('D', 3, 3), ('n', 5, 1), ('o', 1, 5), ('p', 4, 4)])
 }
+
+// The same start, but each side has five shifts, and they hold their pegs.
+pub fn holding(start: Game, hold: Hold) -> Game { Game.new(start.pegs, max_shifts, hold) }
 
 // Red's move differs at each level: easy pulls D, normal pulls C, and hard pulls B.
 pub fn puzzle() -> Game {
@@ -65,7 +68,7 @@ pub fn walled(edit rng: random.Rng) -> Game {
 
 pub fn random_move(edit rng: random.Rng, game: Game) -> Move {
   if game.can_shift() and rng.below(4) == 0 {
-    (peg, hole) = (rng.sample(game.inner_pegs(), 1)[0], rng.sample(game.open_holes(), 1)[0])
+    (peg, hole) = (rng.sample(game.shiftable_pegs(), 1)[0], rng.sample(game.open_holes(), 1)[0])
     return :shift(peg.letter, hole)
   }
 

@@ -91,7 +91,7 @@ fn all_shifts(game: Game) -> List<Move> {
 
   holes = game.open_holes()
   var moves = List<Move>()
-  for peg in game.inner_pegs() {
+  for peg in game.shiftable_pegs() {
     for hole in holes { moves.push(:shift(peg.letter, hole)) }
   }
 

@@ -1,8 +1,9 @@
 import random
-import ./boards { board, scatter }
+import ./boards { board, holding, scatter }
 import ./deal
-import ./game { Color }
+import ./game { Color, Hold }
 import ./grid { Hole, all_holes }
+import ./model
 
 // Tries every line of pulls, with no pruning.
 fn minimax(game: Game, depth: Int) -> Halves {
@@ -183,5 +184,20 @@ test "every level finishes any game with legal moves" (
     game.play(choose(game, level))
     turns += 1
     expect turns <= 2 * (8 + 4)
+  }
+}
+
+test "no level shifts a peg that's held" (
+  first: Hole,
+  others: [(Hole, Bool); 7],
+  level: Level,
+  hold: Hold,
+) {
+  var game = holding(scatter(first, others), hold), moves = List<Move>()
+  while not game.is_over() {
+    move = choose(game, level)
+    if move is :shift(letter, _) { expect model.held_for(moves, hold, letter) == 0 }
+    game.play(move)
+    moves.push(move)
   }
 }

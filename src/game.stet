@@ -21,7 +21,12 @@ pub fn Color.rival(self) -> Color {
 pub const max_shifts = 5
 pub type ShiftCount = Int where 0 <= it <= max_shifts
 
-pub data Peg { letter: Char, color: Color, hole: Hole }
+// The turns for which a peg can't be shifted, counting both players' turns and passes.
+pub const max_hold = 4
+pub type Hold = Int where 0 <= it <= max_hold
+
+// `held_for` counts the turn that's now being played.
+pub data Peg { letter: Char, color: Color, hole: Hole, held_for: Hold = 0 }
 pub data Player { score: Halves = 0, shifts: ShiftCount }
 pub type Move = pull(Char) | shift(Char, Hole) | pass
 
@@ -34,6 +39,7 @@ pub type Refusal =
   | not_inner(Char)
   | not_inside(Hole)
   | occupied(Hole)
+  | held(Char, turns: Hold)
   | must_not_pass
 
 pub type Game {
@@ -43,6 +49,7 @@ pub type Game {
   pub readonly red: Player,
   pub readonly blue: Player,
   pub readonly turn: Color,
+  pub readonly hold: Hold,  // How long each shift holds its peg.
 }
   claim is_hull(@band, @pegs.map(peg => peg.hole))
   claim @red.score + @blue.score + @band.area() == @starting_area
@@ -59,7 +66,7 @@ spec fn are_distinct(pegs: [Peg]) -> Bool {
 }
 
 // Red moves first.
-pub fn Game.new(take pegs: List<Peg>, shifts: ShiftCount) -> Game {
+pub fn Game.new(take pegs: List<Peg>, shifts: ShiftCount, hold: Hold = 0) -> Game {
   require not pegs.is_empty()
   require every i in 0..pegs.size {
     every j in 0..i {
@@ -67,14 +74,14 @@ pub fn Game.new(take pegs: List<Peg>, shifts: ShiftCount) -> Game {
     }
   }
 
-  claim result.pegs == old pegs and result.turn == :red
+  claim result.pegs == old pegs and result.turn == :red and result.hold == hold
   claim result.red == Player { score: 0, shifts } and result.blue == result.red
 
   band = band_around(pegs)
   proof area_is_exact(band, pegs.map(peg => peg.hole), pegs[0].hole)
   proof area_is_limited(band)
   player = Player { shifts }
-  Game { starting_area: band.area(), pegs, band, red: player, blue: player, turn: :red }
+  Game { starting_area: band.area(), pegs, band, red: player, blue: player, turn: :red, hold }
 }
 
 fn band_around(pegs: [Peg]) -> Band { wrap(pegs.map(peg => peg.hole)) }
@@ -115,6 +122,14 @@ pub fn Game.inner_pegs(self) -> List<Peg> {
   @pegs.filter(peg => not @band.touches(peg.hole))
 }
 
+// The inner pegs that aren't held.
+pub fn Game.shiftable_pegs(self) -> List<Peg> {
+  claim every peg in result { @pegs.has(peg) }
+  claim every peg in @pegs { result.has(peg) == @may_shift(peg) }
+
+  @pegs.filter(peg => peg.held_for == 0 and not @band.touches(peg.hole))
+}
+
 // The holes that a peg could be shifted to.
 pub fn Game.open_holes(self) -> List<Hole> {
   claim every hole: Hole { result.has(hole) == @is_open(hole) }
@@ -125,11 +140,11 @@ pub fn Game.open_holes(self) -> List<Hole> {
 pub fn Game.can_shift(self) -> Bool {
   claim result == @allows_a_shift()
 
-  prove if @inner_pegs().first() is some(peg) and @open_holes().first() is some(to) {
+  prove if @shiftable_pegs().first() is some(peg) and @open_holes().first() is some(to) {
     @pegs.has(peg) and @allows(:shift(peg.letter, to)) == (@player(@turn).shifts > 0)
   }
 
-  @player(@turn).shifts > 0 and not @inner_pegs().is_empty() and not @open_holes().is_empty()
+  @player(@turn).shifts > 0 and not @shiftable_pegs().is_empty() and not @open_holes().is_empty()
 }
 
 pub fn Game.must_pass(self) -> Bool {
@@ -147,6 +162,7 @@ pub spec fn Game.is_outer(self, peg: Peg) -> Bool {
 }
 
 spec fn Game.may_pull(self, peg: Peg) -> Bool { peg.color == @turn and @is_outer(peg) }
+pub spec fn Game.may_shift(self, peg: Peg) -> Bool { peg.held_for == 0 and not @is_outer(peg) }
 
 pub spec fn Game.is_open(self, hole: Hole) -> Bool {
   (every peg in @pegs { peg.hole != hole })
@@ -157,7 +173,7 @@ pub spec fn Game.allows(self, move: Move) -> Bool {
   match move {
     :pull(letter) => any peg in @pegs { peg.letter == letter and @may_pull(peg) }
     :shift(letter, to) => @player(@turn).shifts > 0
-      and (any peg in @pegs { peg.letter == letter and not @is_outer(peg) })
+      and (any peg in @pegs { peg.letter == letter and @may_shift(peg) })
       and @is_open(to)
     :pass => every peg in @pegs { not @may_pull(peg) }
   }
@@ -175,6 +191,11 @@ pub spec fn Game.most_turns_left(self) -> Int {
   2 * (@pegs.size + @red.shifts + @blue.shifts) + if @allows(:pass) { 1 } else { 0 }
 }
 
+// Each hold is a turn shorter, and nothing else is different.
+spec fn a_turn_later(pegs: [Peg]) -> [Peg] {
+  pegs.map(peg => Peg { ..peg, held_for: max(peg.held_for - 1, 0) })
+}
+
 // Makes a move for the player whose turn it is, or fails with a Refusal.
 pub fn Game.play(edit self, move: Move) {
   spec before = old self
@@ -182,7 +203,7 @@ pub fn Game.play(edit self, move: Move) {
 
   claim succeeds == (before.band.area() != 0 and before.allows(move))
   claim if fails { self == before } else { @turn != mover }
-  claim @starting_area == before.starting_area
+  claim @starting_area == before.starting_area and @hold == before.hold
   claim @player(mover.rival()) == before.player(mover.rival())
 
   // A pull takes that peg alone, and scores the area that the band loses.
@@ -190,7 +211,7 @@ pub fn Game.play(edit self, move: Move) {
     @player(mover).score == before.player(mover).score + before.band.area() - @band.area()
       and @player(mover).shifts == before.player(mover).shifts
       and any index, peg in before.pegs {
-        peg.letter == letter and @pegs == before.pegs.without(index)
+        peg.letter == letter and @pegs == a_turn_later(before.pegs).without(index)
       }
   }
 
@@ -205,17 +226,23 @@ pub fn Game.play(edit self, move: Move) {
 
   claim @red.score >= before.red.score and @blue.score >= before.blue.score
 
-  // A shift moves that peg alone, leaves the band as it was, and costs one shift.
+  // A shift moves and holds that peg alone, leaves the band as it was, and costs one shift.
   claim if succeeds and move is :shift(letter, to) {
     @band == before.band
       and @player(mover).score == before.player(mover).score
       and @player(mover).shifts == before.player(mover).shifts - 1
       and any index, peg in before.pegs {
-        peg.letter == letter and @pegs == before.pegs.with_item_at(index, Peg { ..peg, hole: to })
+        peg.letter == letter
+          and @pegs == a_turn_later(before.pegs)
+            .with_item_at(index, Peg { ..peg, hole: to, held_for: @hold })
       }
   }
 
-  claim if succeeds and move is :pass { self == Game { ..before, turn: @turn } }
+  claim if succeeds and move is :pass {
+    @pegs == a_turn_later(before.pegs)
+      and @band == before.band
+      and @player(mover) == before.player(mover)
+  }
 
   // Every game ends, however it's played.
   claim if succeeds { 0 <= @most_turns_left() < before.most_turns_left() }
@@ -230,9 +257,22 @@ pub fn Game.play(edit self, move: Move) {
     :pass => if not @outer_pegs(@turn).is_empty() { fail Refusal.must_not_pass }
   }
 
+  @update_holds(move)
   @turn = @turn.rival()
 }
 
+// As a turn ends, the peg that it shifted starts its hold, and the other holds run down.
+fn Game.update_holds(edit self, move: Move) {
+  for edit peg in @pegs {
+    if move is :shift(letter, _) and letter == peg.letter {
+      peg.held_for = @hold
+    } else if peg.held_for > 0 {
+      peg.held_for -= 1
+    }
+  }
+}
+
+// A hold doesn't stop a pull, since a player may pull any peg of theirs that the band touches.
 fn Game.pull(edit self, letter: Char) {
   index = @index_of(letter)
   if @pegs[index].color != @turn { fail Refusal.rivals_peg(letter) }
@@ -267,6 +307,7 @@ fn Game.shift(edit self, letter: Char, to: Hole) {
   if @band.touches(@pegs[index].hole) { fail Refusal.not_inner(letter) }
   if not @band.surrounds(to) { fail Refusal.not_inside(to) }
   if not @is_free(to) { fail Refusal.occupied(to) }
+  if @pegs[index].held_for > 0 { fail Refusal.held(letter, @pegs[index].held_for) }
 
   proof shift_keeps_hull(@band, @pegs, index, to)
   @pegs[index].hole = to

@@ -1,4 +1,5 @@
-import ./boards { board, scatter, square }
+import random
+import ./boards { board, holding, random_move, scatter, square }
 import ./model
 
 test "a pull scores what the band sweeps, and exposes the peg behind" {
@@ -123,4 +124,69 @@ test "a pass is forced just when there's no other move" (
 
 fn Game.after_if_legal(self, move: Move) -> Game? {
   @after(move) catch _ { return none }
+}
+
+test "a shifted peg is held for just the next N turns, whatever is played in them" {
+  hold = each(0..=4)
+  red = [('A', 1, 1), ('B', 12, 1), ('C', 12, 9), ('D', 1, 9), ('E', 6, 1)]
+  var game = holding(board(red + [('n', 6, 5), ('o', 3, 3), ('p', 9, 3)]), hold)
+  game.play(:shift('n', Hole { x: 7, y: 5 }))
+
+  back = Move.shift('n', Hole { x: 6, y: 5 })
+  moves: List<Move> = [
+    :pass,
+    :pull('E'),
+    :shift('o', Hole { x: 4, y: 4 }),
+    :shift('p', Hole { x: 9, y: 4 }),
+  ]
+  for index, move in moves[..hold] {
+    expect game.after(back) fails :held('n', hold - index)
+    game.play(move)
+  }
+
+  expect game.after(back).pegs.any(peg => peg.hole == Hole { x: 6, y: 5 })
+}
+
+test "any other reason for refusing a shift comes before the hold" {
+  (start, to) = (Game.new(square().pegs, shifts: 1, hold: 4), Hole { x: 3, y: 2 })
+  game = start.after(:shift('p', Hole { x: 2, y: 4 }))
+  expect game.after(:shift('p', to)) fails :held('p', 4)
+  expect game.after(:shift('p', Hole { x: 1, y: 3 })) fails :not_inside(_)
+  expect game.after(:shift('p', each(Hole { x: 3, y: 3 }, Hole { x: 2, y: 4 }))) fails :occupied(_)
+  expect game.after(:pull('n')).after(:shift('p', to)) fails :no_shifts_left
+  expect game.after(:pull('o')).after(:pull('C')).after(:shift('p', to)) fails :not_inner('p')
+}
+
+test "a held peg that the band snaps onto can be pulled, so its owner can't pass" {
+  var game = holding(board([('n', 1, 1), ('o', 9, 1), ('p', 1, 9), ('A', 3, 3)]), 4)
+  game.play(:shift('A', Hole { x: 2, y: 2 }))
+  game.play(:pull('n'))
+  expect game.outer_pegs(:red).map(peg => (peg.letter, peg.held_for)) == [('A', 3)]
+  expect game.after(:pass) fails :must_not_pass
+  expect game.after(:pull('A')).red.score == game.band.area()
+}
+
+test "holds agree with a model that looks back through the moves" (
+  first: Hole,
+  others: [(Hole, Bool); 8],
+  hold: Hold,
+  seed: Int,
+) {
+  var rng = random.new(seed), game = holding(scatter(first, others), hold), moves = List<Move>()
+  while not game.is_over() {
+    var can_shift = false
+    for peg in game.pegs {
+      turns = model.held_for(moves, hold, peg.letter)
+      expect peg.held_for == turns
+      to = game.open_holes().first() else continue
+      if game.player(game.turn).shifts == 0 or not game.inner_pegs().has(peg) { continue }
+      expect (game.after_if_legal(:shift(peg.letter, to)) is none) == (turns > 0)
+      if turns == 0 { can_shift = true }
+    }
+
+    expect game.can_shift() == can_shift
+    move = random_move(edit rng, game)
+    game.play(move)
+    moves.push(move)
+  }
 }

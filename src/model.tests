@@ -1,5 +1,5 @@
 // A slow model of the band, which shares no geometry with the program and never finds a corner.
-import ./game { Peg }
+import ./game { Move, Peg }
 import ./grid { Halves, Hole, all_holes }
 
 pub type Place = outside | touching | inside
@@ -51,4 +51,10 @@ pub fn exposed(pegs: [Peg], pulled: Peg) -> List<Text> {
   outer(pegs.filter(peg => peg != pulled))
     .filter(peg => not before.has(peg))
     .map(peg => "{peg.letter}")
+}
+
+// How many of the `hold` turns after a peg's last shift haven't been played yet.
+pub fn held_for(moves: [Move], hold: Int, letter: Char) -> Int {
+  at = moves.find_last_where(move => move is :shift(peg, _) and peg == letter) else return 0
+  max(hold - moves[at + 1..].size, 0)
 }

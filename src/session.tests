@@ -1,4 +1,5 @@
-import ./boards { board, puzzle, scatter, square }
+import ./boards { board, holding, puzzle, scatter, square }
+import ./deal { deal }
 import ./grid { Hole }
 
 test "a bad line or a refused move is explained, and costs nothing" {
@@ -219,4 +220,52 @@ test "a pass counts as typed if its player could have shifted" {
   history.play(:pass)
   var session = Session.resume(history, :human, :easy, :plain)
   expect session.respond("undo")[1] == "Red takes back a move."
+}
+
+test "a shift of a held peg, or a peek at one, is refused with the turns that are left" {
+  (hold, reply) = each((2, "Peg D is held for 2 turns."), (1, "Peg D is held for 1 turn."))
+  var session = Session(holding(square(), hold))
+  _ = session.respond("shift d 2 2")
+  before = copy session
+  expect session.respond(each("shift d 3 3", "peek shift d 3 3")) == [reply]
+  expect session == before
+}
+
+// Blue has nothing to pull, and n is the only inner peg.
+fn fenced_in(hold: Int) -> Game {
+  holding(board([('A', 1, 1), ('B', 9, 1), ('C', 9, 9), ('D', 1, 9), ('n', 6, 5)]), hold)
+}
+
+test "when every inner peg is held, no shift is offered, and a pass isn't asked for or undone" {
+  var session = Session(fenced_in(hold: 2))
+  _ = session.respond("shift n 7 5")
+  expect session.play_unasked() == ["", "Blue has nothing to pull, and passes."]
+  expect session.prompt() == "Red to move: pull A B C D."
+  expect session.respond("undo")[1] == "Red takes back a move."
+  expect session == Session(fenced_in(hold: 2))
+}
+
+test "undo gives back each hold, even one that has run out" {
+  var session = Session(holding(square(), 3)), earlier = List<Session>()
+  for line in ["shift d 2 2", "shift p 2 4", "a", "o", "d"] {
+    earlier.push(session)
+    expect session.respond(line).size > 1
+  }
+
+  for expected in reverse earlier {
+    _ = session.respond("undo")
+    expect session == expected
+  }
+}
+
+test "the computer and a hint would shift this peg straight back, unless it's held" {
+  hold = each(0, 1)
+  var history = History(Game.new(deal(2, 5, shifts: 2).pegs, shifts: 2, hold: hold))
+  history.play(:pull('A'))
+  history.play(:shift('p', Hole { x: 10, y: 2 }))
+
+  var person = Session.resume(history, :human, :human, :plain)
+  expect person.respond("hint")[0].contains("shift p") == (hold == 0)
+  var machine = Session.resume(history, :hard, :human, :plain)
+  expect machine.play_unasked() is some(lines) and lines[1].contains("shifts p") == (hold == 0)
 }

@@ -94,6 +94,7 @@ pub fn refusal(reason: Refusal) -> Text {
     :not_inner(letter) => "Peg {letter} touches the band, and only inner pegs shift."
     :not_inside(hole) => "The hole at {place(hole)} isn't inside the band. Choose a dot."
     :occupied(hole) => "The hole at {place(hole)} has a peg in it. Choose a dot."
+    :held(letter, turns) => "Peg {letter} is held for {turns.with_noun("turn", "turns")}."
     :must_not_pass => "You can't pass while you have a peg to pull."
   }
 }
