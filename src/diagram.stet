@@ -168,6 +168,13 @@ fn side_panel(game: Game, color: Color, style: Style) -> List<Text> {
   lines
 }
 
+fn hold_lines(game: Game, style: Style) -> List<Text> {
+  held = game.pegs.filter(peg => peg.held_for > 0)
+  held.sorted_by(peg => peg.letter).map(peg => {
+    "{letter(peg, style)} is held for {peg.held_for.with_noun("turn", "turns")}"
+  })
+}
+
 fn panel(game: Game, style: Style) -> List<Text> {
   var lines: List<Text> = [
     "In the band: {area_text(game.band.area())} of {area_text(game.starting_area)}",
@@ -176,6 +183,12 @@ fn panel(game: Game, style: Style) -> List<Text> {
   for color in Color.all {
     lines.push("")
     lines.append(side_panel(game, color, style))
+  }
+
+  holds = hold_lines(game, style)
+  if not holds.is_empty() and not game.is_over() {
+    lines.push("")
+    lines.append(holds)
   }
 
   lines

@@ -1,5 +1,6 @@
-import ./boards { crowded_positions, scatter, square }
-import ./game { ShiftCount }
+import random
+import ./boards { crowded_positions, holding, random_move, scatter, square, walled }
+import ./game { Hold, Move, ShiftCount }
 import ./grid { Hole, all_holes }
 import ./model
 
@@ -301,5 +302,53 @@ test "in color, a long list has the same layout, and each peg keeps its color" {
       expect colored.count("\u{1b}[{code}m{peg.letter}\u{1b}[0m")
         == 1 + named.count(name => name == "{peg.letter}")
     }
+  }
+}
+
+fn panel_in(lines: [Text]) -> Text {
+  lines.map(line => line.slice(52, line.size) else "").join("\n").trim_end()
+}
+
+test "the panel ends with the held pegs, in alphabetical order and in their colors" {
+  var game = Game.new(square().pegs.reversed(), shifts: 1, hold: 2)
+  game.play(:shift('p', Hole { x: 2, y: 4 }))
+  game.play(:shift('D', Hole { x: 2, y: 2 }))
+  expect panel_in(draw(game)).ends_with("n    4\n\nD is held for 2 turns\np is held for 1 turn")
+
+  colored = draw(game, style: :colored).join("\n")
+  expect colored.contains("\u{1b}[1;91mD\u{1b}[0m is held")
+  expect colored.contains("\u{1b}[1;94mp\u{1b}[0m is held")
+  expect on_screen(colored) == draw(game).join("\n")
+}
+
+test "a held peg is listed on the band too, but not once the game is over" {
+  var game = holding(boards.board([('n', 1, 1), ('B', 9, 1), ('p', 1, 9), ('A', 3, 3)]), 4)
+  game.play(:shift('A', Hole { x: 2, y: 2 }))
+  game.play(:pull('n'))
+  expect panel_in(draw(game)).ends_with("\n\nA is held for 3 turns")
+  game.play(:pull('B'))
+  expect game.is_over() and panel_in(draw(game)).ends_with("(5 shifts left)")
+}
+
+test "a crowded panel lists just the model's holds, within 79 characters" (seed: Int, hold: Hold) {
+  var rng = random.new(seed), moves = List<Move>()
+  var game = holding(walled(edit rng), hold)
+  while not game.is_over() {
+    var holds = List<Text>()
+    for name in game.pegs.map(peg => peg.letter).sorted() {
+      turns = model.held_for(moves, hold, name)
+      if turns > 0 {
+        holds.push("{name} is held for {turns} turn{if turns > 1 { "s" } else { "" }}")
+      }
+    }
+
+    right = panel_in(draw(game))
+    expect right.count("held") == holds.size
+    expect holds.is_empty() or right.ends_with("\n\n" + holds.join("\n"))
+    expect_no_wide_line(game, :colored)
+
+    move = random_move(edit rng, game)
+    game.play(move)
+    moves.push(move)
   }
 }
