@@ -1,7 +1,7 @@
 // The text of a saved game: its seats, its starting position and its moves.
 import ./band { wrap }
 import ./command { Mistake }
-import ./game { Color, Game, Move, Peg, Refusal, ShiftCount }
+import ./game { Color, Game, Hold, Move, Peg, Refusal, ShiftCount }
 import ./grid { Hole }
 import ./history { History }
 import ./session { Seat }
@@ -11,6 +11,7 @@ pub data SavedGame { red: Seat, blue: Seat, history: History }
 pub type Fault =
   | not_a_seat(Color)
   | not_shifts
+  | not_a_hold
   | not_a_peg
   | not_a_move
   | off_the_board
@@ -24,6 +25,7 @@ pub type Unsound = bad_line(number: Int, Fault) | ends_early | no_area
 pub fn encode(saved: SavedGame) -> Text {
   start = saved.history.position(0)
   var text = "red {saved.red.name}\nblue {saved.blue.name}\nshifts {start.red.shifts}\n"
+  if start.hold > 0 { text.add("hold {start.hold}\n") }
   for peg in start.pegs { text.add("peg {peg.letter} {peg.hole.x} {peg.hole.y}\n") }
   for played in saved.history.moves { text.add("{command.spell(played.move)}\n") }
   text
@@ -32,6 +34,7 @@ pub fn encode(saved: SavedGame) -> Text {
 // A line that isn't blank, in small letters. Blank lines count toward its number.
 data Line { number: Int, text: Text }
 
+fn Line.first_word_is(self, word: Str) -> Bool { @text.words().first() == word }
 fn Line.bad(self, fault: Fault) -> Unsound { :bad_line(@number, fault) }
 
 // Fails with the first thing that's wrong, reading from the top.
@@ -43,9 +46,10 @@ pub fn decode(text: Str) -> SavedGame {
   red = read_seat(lines.get(0) else fail Unsound.ends_early, :red)
   blue = read_seat(lines.get(1) else fail Unsound.ends_early, :blue)
   shifts = read_shifts(lines.get(2) else fail Unsound.ends_early)
+  has_hold = lines.size > 3 and lines[3].first_word_is("hold")
+  (hold, rest) = if has_hold { (read_hold(lines[3]), lines[4..]) } else { (0, lines[3..]) }
 
-  rest = lines[3..]
-  peg_count = rest.find_where(line => line.text.words().first() != "peg") else rest.size
+  peg_count = rest.find_where(line => not line.first_word_is("peg")) else rest.size
   pegs = read_pegs(rest[..peg_count])
 
   if pegs.is_empty() or wrap(pegs.map(peg => peg.hole)).area() == 0 {
@@ -54,7 +58,7 @@ pub fn decode(text: Str) -> SavedGame {
     fail line.bad(:no_area_to_play_in)
   }
 
-  SavedGame { red, blue, history: replay(Game.new(pegs, shifts), rest[peg_count..]) }
+  SavedGame { red, blue, history: replay(Game.new(pegs, shifts, hold), rest[peg_count..]) }
 }
 
 fn filled_lines(text: Str) -> List<Line> {
@@ -78,6 +82,12 @@ fn read_shifts(line: Line) -> ShiftCount {
   ["shifts", digits] = line.text.words().list() else fail line.bad(:not_shifts)
   count = digits.to_int() else fail line.bad(:not_shifts)
   ShiftCount.of(count) else fail line.bad(:not_shifts)
+}
+
+fn read_hold(line: Line) -> Hold {
+  [_, digits] = line.text.words().list() else fail line.bad(:not_a_hold)
+  turns = digits.to_int() else fail line.bad(:not_a_hold)
+  Hold.of(turns) else fail line.bad(:not_a_hold)
 }
 
 // Returns them in alphabetical order, as they're dealt, which decides the computer's ties.

@@ -90,11 +90,11 @@ test "pegs that enclose no area are refused" {
   expect decode(text + "pull A\n") fails :bad_line(number, :no_area_to_play_in)
 }
 
-test "a game reads back exactly, after any move" (seed: Int, red: Seat, blue: Seat) {
+test "a game reads back exactly, after any move" (seed: Int, red: Seat, blue: Seat, hold: Hold) {
   var rng = random.new(seed)
   crowded = walled(edit rng)
   pegs = crowded.pegs.sorted_by(peg => peg.letter)
-  var history = History(Game.new(pegs, crowded.red.shifts))
+  var history = History(Game.new(pegs, crowded.red.shifts, hold))
   for _ in 0..rng.below(50) {
     if not history.game.is_over() { history.play(random_move(edit rng, history.game)) }
   }
@@ -114,3 +114,25 @@ test "a damaged file is refused, or has a move for each of its last lines" (
   saved = decode(text) catch _ { return }
   expect encode(saved).lines().size == text.lines().count(line => not line.is_blank())
 }
+
+fn with_fourth_line(line: Str) -> Text { square_text.replace("shifts 1\n", "shifts 1\n{line}\n") }
+
+test "the hold follows the shifts, and is left out if it's 0" {
+  hold = each(0..=4)
+  saved = decode(with_fourth_line(each("hold {hold}", "\r\n HOLD \t {hold} \r")))
+  expect saved.history.game == Game.new(square().pegs, shifts: 1, hold: hold)
+  expect encode(saved) == if hold == 0 { square_text } else { with_fourth_line("hold {hold}") }
+}
+
+test "a hold that's out of range, repeated or out of place is refused" {
+  (text, number, fault) = each(
+    (with_fourth_line(each("hold 5", "hold -1", "hold 1.5", "hold x")), 4, Fault.not_a_hold),
+    (with_fourth_line(each("hold", "hold 2 2", "hold 2,")), 4, Fault.not_a_hold),
+    (with_fourth_line("hold 2\nhold 2"), 5, Fault.not_a_move),
+    (square_text.replace("shifts", "hold 2\nshifts"), 3, Fault.not_shifts),
+    (square_text + "hold 2\n", 11, Fault.not_a_move),
+  )
+  expect decode(text) fails :bad_line(number, fault)
+}
+
+expect decode("red human\nblue hard\nshifts 2\nhold 2\n") fails :no_area

@@ -570,6 +570,10 @@ test "a file that's unsound or unreadable is refused, with its name and the reas
     (own_board + "shift o 13 3\n", "line 11: Columns run from 1 to 12, and rows from 1 to 9."),
     (own_board + "peg e 1 1\n", "line 11: There's already a peg E."),
     (own_board + "peg F 2 2\n", "line 11: There's already a peg at (2, 2)."),
+    (
+      own_board.replace("shifts 1", "shifts 1\nhold 5"),
+      "line 4: Expected \"hold\", and then a number from 0 to 4.",
+    ),
     ("blue easy\n", "line 1: Expected \"red\", and then human, easy, normal or hard."),
     ("red human\nblue easy\n", "The file ends before it has given both seats and the shifts."),
     (
@@ -680,5 +684,45 @@ test "a save at the start happens completely or not at all" with scenarios {
   with_tool(() => {
     write_file("a", own_board + own_moves)
     check_all_or_nothing("--load a --red easy --save a")
+  })
+}
+
+const held_own_board_transcript: [u8] = embed "../test/transcripts/held_own_board.txt"
+const shifted_back_transcript: [u8] = embed "../test/transcripts/shifted_back.txt"
+
+// Blue has nothing to pull, and n is the only inner peg.
+fn fenced_in(hold_line: Str) -> Text {
+  "red human\nblue human\nshifts 2\n{hold_line}"
+    + "peg A 1 1\npeg B 12 1\npeg C 12 9\npeg D 1 9\npeg E 6 1\npeg n 6 5\n"
+}
+
+test "a file's hold applies in play, and can force a pass" with scenarios {
+  with_tool(() => {
+    write_file("own", fenced_in("HOLD  2\n"))
+    expect run_command("--load own", input: "shift n 7 5\nE\nquit\n")
+      == CommandResult { stdout: held_own_board_transcript.utf8_lossy() }
+  })
+}
+
+test "a file may shift a peg straight back, unless it has a hold" with scenarios {
+  moves = "shift n 7 5\nshift n 6 5\n"
+  with_tool(() => {
+    write_file("back", fenced_in(each("", "hold 0\n")) + moves)
+    expect run_command("--load back", input: "quit\n")
+      == CommandResult { stdout: shifted_back_transcript.utf8_lossy() }
+
+    write_file("back", fenced_in("hold 1\n") + moves)
+    stderr = "pull-a-peg: back: line 12: Peg n is held for 1 turn.\n"
+    expect run_command("--load back") == CommandResult { exit_code: 2, stderr }
+  })
+}
+
+test "--turn gives back the holds of that turn, and the save keeps its hold" with scenarios {
+  with_tool(() => {
+    write_file("a", fenced_in("hold 2\n") + "shift n 7 5\npass\npull E\n")
+    run = run_command("--load a --turn 3 --save a", input: "shift n 6 5\n")
+    expect run.stdout.contains("   n is held for 1 turn\n")
+    expect run.stdout.contains("\nPeg n is held for 1 turn.\n")
+    expect read_file("a") == fenced_in("hold 2\n") + "shift n 7 5\npass\n"
   })
 }

@@ -1,6 +1,6 @@
 // The sentences that the game says.
 import ./command { Mistake }
-import ./game { Game, Move, Peg, Refusal, max_shifts }
+import ./game { Game, Move, Peg, Refusal, max_hold, max_shifts }
 import ./game_file { Fault, Unsound }
 import ./grid { Hole, area_text, columns, rows }
 import ./history { History }
@@ -125,6 +125,7 @@ fn fault(reason: Fault) -> Text {
   match reason {
     :not_a_seat(color) => "Expected \"{color.name}\", and then human, easy, normal or hard."
     :not_shifts => "Expected \"shifts\", and then a number from 0 to {max_shifts}."
+    :not_a_hold => "Expected \"hold\", and then a number from 0 to {max_hold}."
     :not_a_peg => "Expected a letter, a column and a row, as in \"peg A 5 9\"."
     :not_a_move => "Expected a move, as in \"pull A\", or a peg before the first move."
     :off_the_board => mistake(:off_the_board)
