@@ -2,7 +2,7 @@
 import random
 import ./band { wrap }
 import ./computer
-import ./game { Color, Game, Peg, ShiftCount }
+import ./game { Color, Game, Hold, Peg, ShiftCount }
 import ./grid { Hole, all_holes }
 
 // Each color has half of the alphabet, and it takes three pegs to enclose anything.
@@ -10,10 +10,10 @@ pub type PegCount = Int where 2 <= it <= 13
 
 // Many scatters are lost from the start for one side, so this looks for an even one. It asks for
 // less each time, so it soon finds one. The same seed always gives the same board.
-pub fn deal(seed: Int, pegs_each: PegCount, shifts: ShiftCount) -> Game {
+pub fn deal(seed: Int, pegs_each: PegCount, shifts: ShiftCount, hold: Hold = 0) -> Game {
   var rng = random.new(seed), margin = 4
   loop {
-    game = Game.new(scatter(edit rng, pegs_each), shifts)
+    game = Game.new(scatter(edit rng, pegs_each), shifts, hold)
     if computer.is_even(game, foresight(pegs_each), margin) { return game }
     margin += 1
   }

@@ -60,6 +60,11 @@ test "the number of shifts doesn't change the scatter" {
   expect deal(seed, 5, shifts) == Game.new(deal(seed, 5, shifts: 2).pegs, shifts)
 }
 
+test "the hold doesn't change the scatter" {
+  (seed, hold) = (each(0..4), each(1, 4))
+  expect deal(seed, 5, shifts: 2, hold: hold) == Game.new(deal(seed, 5, shifts: 2).pegs, 2, hold)
+}
+
 // With four pegs, a few draws in a thousand are all in line.
 test "a scatter that's all in line is drawn again" {
   var rng = random.new(0)

@@ -5,7 +5,7 @@ import terminal
 import ./command
 import ./deal { PegCount, deal }
 import ./diagram { Style }
-import ./game { ShiftCount, max_shifts }
+import ./game { Hold, ShiftCount, max_hold, max_shifts }
 import ./game_file { SavedGame }
 import ./saving { Saver }
 import ./session { Seat, Session }
@@ -24,6 +24,7 @@ data Options {
   board: Int?,          // which board to play (default: a random one)
   pegs: PegCount?,      // pegs of each color (9 by default)
   shifts: ShiftCount?,  // shifts for each player (2 by default)
+  hold: Hold?,          // turns that a shifted peg is held (0 by default)
   save: cli.File?,      // save to this file, now and after every move and undo
   load: cli.File?,      // resume this saved game, with its own seats unless you give them
   turn: Int?,           // with --load, resume just before move N, and drop it and the later ones
@@ -31,6 +32,7 @@ data Options {
   where load is none or board is none, "--board can't be used with --load",
     load is none or pegs is none, "--pegs can't be used with --load",
     load is none or shifts is none, "--shifts can't be used with --load",
+    load is none or hold is none, "--hold can't be used with --load",
     load is not none or turn is none, "--turn needs --load"
 
 Options is cli.Cli {
@@ -39,6 +41,7 @@ Options is cli.Cli {
   board as "--board N",
   pegs as "--pegs N",
   shifts as "--shifts N",
+  hold as "--hold N",
   save as "--save FILE",
   load as "--load FILE",
   turn as "--turn N"
@@ -48,9 +51,13 @@ Options is cli.Cli {
 const random_boards = 100_000
 
 // std/cli leaves the range out for a value that isn't an Int, such as 2.5 or one of 20 digits.
-fn with_shift_range(take error: cli.Error) -> cli.Error {
-  if error.name != "--shifts" or error.reason is not :bad_number | :invalid { return error }
-  cli.invalid("pull-a-peg", "--shifts must be 0 to {max_shifts}")
+fn with_range(take error: cli.Error) -> cli.Error {
+  if error.reason is not :bad_number | :invalid { return error }
+  match error.name {
+    "--shifts" => cli.invalid("pull-a-peg", "--shifts must be 0 to {max_shifts}")
+    "--hold" => cli.invalid("pull-a-peg", "--hold must be 0 to {max_hold}")
+    else => error
+  }
 }
 
 fn print_lines(lines: [Text]) {
@@ -106,7 +113,7 @@ fn greeting(source: Str) -> Text { "Pull a Peg, {source}. Type \"help\" for the 
 
 fn new_game(options: Options) -> (Session, List<Text>) {
   board = options.board else Random.below(random_boards)
-  game = deal(board, options.pegs else 9, options.shifts else 2)
+  game = deal(board, options.pegs else 9, options.shifts else 2, options.hold else 0)
   session = Session(game, options.red else :human, options.blue else :normal, output_style())
   (session, [greeting("board {board}")] + session.board())
 }
@@ -150,7 +157,7 @@ fn start(options: Options, edit saver: Saver) -> (Session, List<Text>) {
 }
 
 fn main() -> u8 {
-  options = cli.read<Options>("pull-a-peg") catch e { return cli.report(with_shift_range(e)) }
+  options = cli.read<Options>("pull-a-peg") catch e { return cli.report(with_range(e)) }
   var saver = Saver()
   (session, opening) = start(options, edit saver) catch e {
     return io.report(2, "pull-a-peg: {system.unquoted_line(e.reason)}")

@@ -591,7 +591,7 @@ test "a file that's unsound or unreadable is refused, with its name and the reas
 }
 
 test "an option that deals a board is refused with --load, even at its default" with scenarios {
-  (option, value) = each(("--board", 11), ("--pegs", 9), ("--shifts", 2))
+  (option, value) = each(("--board", 11), ("--pegs", 9), ("--shifts", 2), ("--hold", each(0, 2)))
   with_tool(() => {
     write_file("own.txt", own_board)
     stderr = "pull-a-peg: {option} can't be used with --load (see --help)\n"
@@ -724,5 +724,47 @@ test "--turn gives back the holds of that turn, and the save keeps its hold" wit
     expect run.stdout.contains("   n is held for 1 turn\n")
     expect run.stdout.contains("\nPeg n is held for 1 turn.\n")
     expect read_file("a") == fenced_in("hold 2\n") + "shift n 7 5\npass\n"
+  })
+}
+
+const held_transcript: [u8] = embed "../test/transcripts/held.txt"
+const held_saved_transcript: [u8] = embed "../test/transcripts/held_saved.txt"
+const held_resumed_transcript: [u8] = embed "../test/transcripts/held_resumed.txt"
+
+test "--hold keeps a shifted peg from being shifted for that many turns" with scenarios {
+  typed = "shift F 9 5\nshift F 8 4\npeek shift F 8 4\nshift F 10 5\npull F\nn\n"
+    + "shift F 8 4\nA\nshift F 8 4\nquit\n"
+  with_tool(() => {
+    expect run_command("--board 11 --blue human --hold 2", input: typed)
+      == CommandResult { stdout: held_transcript.utf8_lossy() }
+  })
+}
+
+test "holds come back after an undo, and after saving and loading" with scenarios {
+  typed = "shift r 7 5\nshift F 7 6\nA\nundo\npeek shift t 8 5\nquit\n"
+  with_tool(() => {
+    expect run_command("--board 11 --blue human --hold 4 --save game", input: typed)
+      == CommandResult { stdout: held_saved_transcript.utf8_lossy() }
+    expect read_file("game")
+      == board_11.replace("shifts 2\n", "shifts 2\nhold 4\n") + "shift r 7 5\nshift F 7 6\n"
+    expect run_command("--load game", input: "shift r 6 7\nundo\nquit\n")
+      == CommandResult { stdout: held_resumed_transcript.utf8_lossy() }
+  })
+}
+
+test "--hold 0 is the default, which holds nothing and isn't saved" with scenarios {
+  with_tool(() => {
+    typed = "shift F 9 5\nshift F 9 4\n"
+    run = run_command("--board 11 --blue human --save a {each("", "--hold 0")}", input: typed)
+    expect run.exit_code == 0 and not run.stdout.contains("held")
+    expect read_file("a") == board_11 + typed
+  })
+}
+
+test "--hold refuses all but 0 to 4, and says so" with scenarios {
+  value = each("5", "2000", "-1", "2.5", "x", "99999999999999999999")
+  with_tool(() => {
+    stderr = "pull-a-peg: --hold must be 0 to 4 (see --help)\n"
+    expect run_command("--board 11 --hold {value}") == CommandResult { exit_code: 2, stderr }
   })
 }

@@ -260,7 +260,7 @@ test "undo gives back each hold, even one that has run out" {
 
 test "the computer and a hint would shift this peg straight back, unless it's held" {
   hold = each(0, 1)
-  var history = History(Game.new(deal(2, 5, shifts: 2).pegs, shifts: 2, hold: hold))
+  var history = History(deal(2, 5, shifts: 2, hold: hold))
   history.play(:pull('A'))
   history.play(:shift('p', Hole { x: 10, y: 2 }))
 
