@@ -33,6 +33,7 @@ Build it with `stet build`, and then:
     tmp/main --blue human             # two people
     tmp/main --red hard --blue human  # the computer moves first
     tmp/main --pegs 13 --shifts 3     # more pegs and shifts for each side
+    tmp/main --hold 2                 # a shifted peg is held for two turns
     tmp/main --save game.txt          # keep the game saved as it goes
     tmp/main --load game.txt          # resume it
 
@@ -49,6 +50,17 @@ Each color is played by `human`, or by the computer at `easy` (takes the biggest
 | `moves` | list the moves that stand, with the scores after each |
 | `save game.txt` | save the game, now and after every move and undo |
 | `hint`, `undo`, `show`, `help`, `quit` | do what they say |
+
+## Holding a shifted peg
+
+`--hold N` makes shifts stick for a while. It takes 0 to 4, and is 0 by default. A peg that's shifted is then held for the next N turns, counting both players' turns, passes included. While the game lasts, the panel ends with the held pegs:
+
+    F is held for 2 turns
+    r is held for 1 turn
+
+The count includes the turn now being played. Nobody can shift a held peg, and trying it, or peeking at it, gives `Peg F is held for 2 turns.`, unless there's another reason to refuse the move. If every inner peg is held, the prompt offers no shift, and a player with nothing to pull passes unasked.
+
+A hold doesn't stop a pull. If the band snaps onto a held peg, its owner can pull it like any other.
 
 ## Saving and loading
 
@@ -72,13 +84,13 @@ You can write a file yourself, to set out your own board:
     peg n 3 4
     pull A
 
-The first three lines give the seats, and each side's starting shifts. The starting pegs follow in any order, with column and row. A to M are Red's, and n to z are Blue's. Any pegs that enclose some area will do, however uneven the colors. Then comes every move, passes included, as you'd type it. Case, extra spaces, blank lines and carriage returns are ignored. With all 26 pegs on the band, `hard` can take several seconds over a move.
+The first three lines give the seats, and each side's starting shifts. A line such as `hold 2`, from 0 to 4, may come straight after them. Without it the hold is 0, and a save leaves it out if it's 0. The starting pegs follow in any order, with column and row. A to M are Red's, and n to z are Blue's. Any pegs that enclose some area will do, however uneven the colors. Then comes every move, passes included, as you'd type it. Case, extra spaces, blank lines and carriage returns are ignored. With all 26 pegs on the band, `hard` can take several seconds over a move.
 
 The program explains itself on standard error, changes no file and exits with 2 if:
 - the file has a bad line, a repeated letter or hole, an illegal move or a move after the end, even one that `--turn` would drop. It names the first such line.
 - the file can't be read, ends within its first three lines, or has pegs that enclose no area.
 - `--save` is refused, or fails.
-- `--board`, `--pegs` or `--shifts` comes with `--load`, or `--turn` is out of range or comes without it.
+- `--board`, `--pegs`, `--shifts` or `--hold` comes with `--load`, or `--turn` is out of range or comes without it.
 
 ## What's proved, and what's tested
 

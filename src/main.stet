@@ -17,14 +17,15 @@ import ./wording
 // A save won't replace a file unless this run loaded or saved it by that name.
 // A file has the lines "red human", "blue easy" and "shifts 2", then pegs such
 // as "peg A 5 9" (column, row), then moves such as "pull A". You may write one.
-// --load can't be used with --board, --pegs or --shifts.
+// For holds, it has a line such as "hold 2" straight after the shifts.
+// --load can't be used with --board, --pegs, --shifts or --hold.
 data Options {
   red: Seat?,           // who plays Red, and moves first (human by default)
   blue: Seat?,          // who plays Blue (normal by default)
   board: Int?,          // which board to play (default: a random one)
   pegs: PegCount?,      // pegs of each color (9 by default)
   shifts: ShiftCount?,  // shifts for each player (2 by default)
-  hold: Hold?,          // turns that a shifted peg is held (0 by default)
+  hold: Hold?,          // turns before a shifted peg can shift again (0 by default)
   save: cli.File?,      // save to this file, now and after every move and undo
   load: cli.File?,      // resume this saved game, with its own seats unless you give them
   turn: Int?,           // with --load, resume just before move N, and drop it and the later ones

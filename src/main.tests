@@ -768,3 +768,10 @@ test "--hold refuses all but 0 to 4, and says so" with scenarios {
     expect run_command("--board 11 --hold {value}") == CommandResult { exit_code: 2, stderr }
   })
 }
+
+test "help and --help both cover the hold, its range and its line in a file" with scenarios {
+  with_tool(() => {
+    printed = run_command(each("--help", "--board 1 --pegs 2"), input: "help\n").stdout
+    for words in ["--hold N", "0 to 4", "\"hold 2\""] { expect printed.contains(words) }
+  })
+}

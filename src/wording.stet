@@ -25,6 +25,10 @@ pub const help = """
     help          show this
     quit          leave the game
 
+  With --hold N, from 0 to 4, a shifted peg is held: nobody can shift it for
+  the next N turns, counting both players' turns and passes. The panel lists
+  the held pegs. If the band snaps onto one, its owner can still pull it.
+
   A save won't replace a file unless this run loaded or saved it by that name.
   Start with --save FILE to save from the first move, or --load FILE to resume.
   With --load, --turn N goes back to just before move N, --red and --blue
@@ -33,6 +37,7 @@ pub const help = """
   To set out your own board, write a file of "red human", "blue easy" and
   "shifts 2", then pegs such as "peg A 5 9" (column, row), then any moves such
   as "pull A", each on a line of its own. A to M are Red's, and n to z Blue's.
+  For holds, put a line such as "hold 2" straight after the shifts.
   """
 
 fn peg_list(pegs: [Peg]) -> Text { pegs.map(peg => "{peg.letter}").join(" ") }
