@@ -59,12 +59,16 @@ def open_holes(pegs):
     return {hole for hole in holes if all(turn(a, b, hole) > 0 for a, b in band)}
 
 
-def can_shift(pegs, shifts_left):
-    return shifts_left > 0 and set(pegs) != touching(pegs) and bool(open_holes(pegs))
+def shiftable(pegs, holds):
+    return sorted(set(pegs) - touching(pegs) - set(holds))
 
 
-def prompt_for(pegs, color, shifts_left):
-    letters, may_shift = " ".join(pulls(pegs, color)), can_shift(pegs, shifts_left)
+def can_shift(pegs, holds, shifts_left):
+    return shifts_left > 0 and bool(shiftable(pegs, holds)) and bool(open_holes(pegs))
+
+
+def prompt_for(pegs, holds, color, shifts_left):
+    letters, may_shift = " ".join(pulls(pegs, color)), can_shift(pegs, holds, shifts_left)
     if not letters:
         assert may_shift
         return f"{color} to move: shift, or pass."
@@ -78,7 +82,7 @@ def read_marks(diagram, pattern):
     return [(mark, hole) for mark, hole in marks if re.match(pattern, mark)]
 
 
-def check_diagram(diagram, pegs, scores, shifts):
+def check_diagram(diagram, pegs, holds, scores, shifts):
     assert all(len(line) <= 79 for line in diagram)
     assert dict(read_marks(diagram, "[A-Za-z]")) == pegs
     assert {hole for _, hole in read_marks(diagram, r"\.")} == open_holes(pegs)
@@ -94,11 +98,19 @@ def check_diagram(diagram, pegs, scores, shifts):
         assert Fraction(prize) == enclosed - area(without(pegs, peg))
         assert exposed.split() == exposed_by(pegs, peg)
 
+    listed = [
+        f"   {peg} is held for {turns} turn{'s' if turns > 1 else ''}"
+        for peg, turns in sorted(holds.items(), key=lambda hold: hold[0].lower())
+        if enclosed
+    ]
+    assert panel.count("held") == len(listed)
+    assert not listed or panel.rstrip().endswith("\n\n" + "\n".join(listed))
 
-def choose(prompt, diagram, pegs, rng):
+
+def choose(prompt, diagram, pegs, holds, rng):
     if "shift" in prompt and rng.random() < 0.3:
         _, (x, y) = rng.choice(read_marks(diagram, r"\."))
-        return f"shift {rng.choice(sorted(set(pegs) - touching(pegs)))} {x} {y}"
+        return f"shift {rng.choice(shiftable(pegs, holds))} {x} {y}"
     offered = re.search(r"pull ([\w ]+)", prompt)
     return rng.choice(offered[1].split()) if offered else "pass"
 
@@ -107,7 +119,7 @@ def peg_lines(pegs):
     return [f"peg {peg} {x} {y}" for peg, (x, y) in sorted(pegs.items())]
 
 
-def check_save(saved, listing, pegs, scores, shifts, last_line):
+def check_save(saved, listing, pegs, holds, scores, shifts, last_line):
     """The file has just these lines after its seats, and loads as the position that was reached."""
     with open("save") as file:
         assert file.read().split("\n")[2:] == saved + [""]
@@ -116,10 +128,10 @@ def check_save(saved, listing, pegs, scores, shifts, last_line):
     listing = listing or ["No moves yet."]
     end = lines.index(last_line)
     assert lines[: len(listing)] == listing
-    check_diagram(lines[len(listing) : end], pegs, scores, shifts)
+    check_diagram(lines[len(listing) : end], pegs, holds, scores, shifts)
 
 
-def play(board, options, shifts_each=2):
+def play(board, options, shifts_each=2, hold=0):
     source = [] if "--load" in options else ["--board", str(board)]
     command = [os.environ["PROGRAM"], *source, *options.split(), "--save", "save"]
     program = subprocess.Popen(command, stdin=subprocess.PIPE, stdout=subprocess.PIPE, text=True)
@@ -127,6 +139,8 @@ def play(board, options, shifts_each=2):
     pegs, scores, lines = None, {"Red": 0, "Blue": 0}, []
     mover, rival, shifts = "Red", "Blue", {"Red": shifts_each, "Blue": shifts_each}
     saved, listing = None, []
+    settings = [f"shifts {shifts_each}"] + ([f"hold {hold}"] if hold else [])
+    holds, last_held_turn = {}, {}
 
     for line in program.stdout:
         line = line.rstrip("\n")
@@ -139,16 +153,16 @@ def play(board, options, shifts_each=2):
         if any(lines):
             diagram = lines
             pegs = pegs or dict(read_marks(diagram, "[A-Za-z]"))
-            saved = saved or [f"shifts {shifts_each}", *peg_lines(pegs)]
-            check_diagram(diagram, pegs, scores, shifts)
+            saved = saved or settings + peg_lines(pegs)
+            check_diagram(diagram, pegs, holds, scores, shifts)
         lines = []
         if is_prompt or is_end:
-            check_save(saved, listing, pegs, scores, shifts, line)
+            check_save(saved, listing, pegs, holds, scores, shifts, line)
 
         assert bool(is_end) == (area(pegs) == 0)
         if is_prompt:
-            assert line == prompt_for(pegs, mover, shifts[mover])
-            print(choose(line, diagram, pegs, rng), file=program.stdin, flush=True)
+            assert line == prompt_for(pegs, holds, mover, shifts[mover])
+            print(choose(line, diagram, pegs, holds, rng), file=program.stdin, flush=True)
         elif move:
             color, verb, peg = move.groups()
             assert color == mover
@@ -163,10 +177,11 @@ def play(board, options, shifts_each=2):
                 saved.append(f"pull {peg}")
             elif verb == "shifts":
                 hole = tuple(map(int, re.findall(r"\d+", line)))
-                assert peg in set(pegs) - touching(pegs) and hole in open_holes(pegs)
+                assert peg in shiftable(pegs, holds) and hole in open_holes(pegs)
                 assert shifts[mover] > 0
                 shifts[mover] -= 1
                 pegs[peg] = hole
+                last_held_turn[peg] = len(listing) + 1 + hold
                 saved.append(f"shift {peg} {hole[0]} {hole[1]}")
             else:
                 assert not pulls(pegs, mover)
@@ -174,6 +189,8 @@ def play(board, options, shifts_each=2):
             red, blue = float(scores["Red"]), float(scores["Blue"])
             listing.append(f"{len(listing) + 1}. {line} Red {red:g}, Blue {blue:g}.")
             mover, rival = rival, mover
+            left = {peg: last_held_turn.get(peg, 0) - len(listing) for peg in pegs}
+            holds = {peg: turns for peg, turns in left.items() if turns > 0}
 
     lead = scores["Red"] - scores["Blue"]
     assert line.startswith("Red wins" if lead > 0 else "Blue wins" if lead < 0 else "It's a draw")
@@ -183,14 +200,16 @@ def play(board, options, shifts_each=2):
     os.remove("save")
 
 
-def play_own_board(seed, red_count, blue_count, holes, options):
+def play_own_board(seed, red_count, blue_count, holes, options, hold=0):
     rng = random.Random(seed)
     letters = "ABCDEFGHIJKLM"[:red_count] + "nopqrstuvwxyz"[:blue_count]
     lines = peg_lines(dict(zip(letters, rng.sample(holes, len(letters)))))
     rng.shuffle(lines)
+    if hold:
+        lines.insert(0, f"hold {hold}")
     with open("own", "w") as file:
         file.write("\n".join(["red hard", "blue hard", "shifts 5", *lines, ""]))
-    play(seed, f"--load own {options}", shifts_each=5)
+    play(seed, f"--load own {options}", shifts_each=5, hold=hold)
 
 
 for board in range(4):
@@ -208,3 +227,9 @@ for seed, counts in enumerate([(13, 0), (0, 11), (10, 1), (3, 13)]):
     play_own_board(seed, *counts, all_holes, "")
     play_own_board(seed, *counts, all_holes, "--red human --blue human")
 play_own_board(0, 13, 13, [(x, y) for x, y in all_holes if x in (1, 12) or y in (1, 9)], "")
+
+for hold in range(1, 5):
+    play(hold, f"--hold {hold} --shifts 5 --blue human", shifts_each=5, hold=hold)
+    play(hold, f"--hold {hold} --shifts 5 --pegs 4 --blue human", shifts_each=5, hold=hold)
+    play(hold, f"--hold {hold} --shifts 5 --pegs 13 --red hard", shifts_each=5, hold=hold)
+    play_own_board(hold, 7, 2, all_holes, "--red human", hold)
