@@ -100,12 +100,13 @@ Proved, for every position:
 - **Pulls and passes.** While area remains, you can pull exactly those pegs of yours that the band touches, straight stretches included. You can pass exactly when there are none, and your rival then has a pull.
 - **Scores.** A pull removes only that peg, and scores the area that the band loses. That equals the triangles between the peg and the new band. No score is negative. Both scores plus the area still enclosed equal the starting area.
 - **Prizes.** The prize worked out for a peg, yours or your rival's, is the area that the band would sweep without it, and is what pulling it now scores. The pegs that it exposes are just those that the band would newly touch.
-- **Shifts.** While area remains and you have a shift left, you can move any inner peg to any free hole strictly inside the band, and make no other shift. It costs one shift, and changes neither the band, the scores nor any other peg. Neither side ever has more than five shifts, since their type allows no more.
+- **Shifts.** While area remains and you have a shift left, you can move any inner peg that isn't held to any free hole strictly inside the band, and make no other shift. It costs one shift, changes neither the band nor the scores, and moves no other peg. Neither side ever has more than five shifts, since their type allows no more.
+- **Holds.** A shift holds its peg for exactly N turns, and every move takes one turn off each other hold. No move puts a held peg in another hole. In any game's list of moves, whether they were typed, loaded or the computer's, a peg that's shifted isn't shifted again in the next N turns. With N at 0, no peg is ever held.
 - **Every game ends.** Until then there's always a legal move, and a game can't last more than two turns for each peg and each shift, plus one. Turns that are taken back don't count.
-- **Commands.** A refused move changes nothing, and nor do `peek`, `hint`, `moves`, `show`, `help` or a line that isn't a command. Until the game is over, `undo` restores the position before the last move that was typed, as often as there are such moves, loaded ones included. It drops that move and the later ones from the game's list of moves, and each move that's played is added to it. No command or turn changes who plays which color, and none but `quit` abandons the game.
-- **The computer** always finds a legal move. A person is passed over only when passing is the one legal move.
+- **Commands.** A refused move changes nothing, and nor do `peek`, `hint`, `moves`, `show`, `help` or a line that isn't a command. Until the game is over, `undo` restores the position before the last move that was typed, with its holds, as often as there are such moves, loaded ones included. It drops that move and the later ones from the game's list of moves, and each move that's played is added to it. No command or turn changes who plays which color, and none but `quit` abandons the game.
+- **The computer** always finds a legal move, for itself or for a hint. A person is passed over only when passing is the one legal move.
 - **No crash or hang in play.** Answering any typed line but a `save`, or playing an unasked turn, ends without a panic. That includes drawing the diagram and the prompt, but not writing the file.
-- **Loaded moves are legal.** In any game, loaded or not, each move was legal in its turn and gave the next position. Each line that's taken for a move is played, in order, or the file is refused. The same start and moves always give the same pegs, scores, shifts and turn. Making sense of any text ends without a panic.
+- **Loaded moves are legal.** In any game, loaded or not, each move was legal in its turn and gave the next position. Each line that's taken for a move is played, in order, or the file is refused. The same start and moves always give the same pegs, holds, scores, shifts and turn. Making sense of any text ends without a panic.
 - **Saving spares other files.** A save replaces a file only by a name that this run has loaded or saved. For any other name, it asks for a new file. One that's refused or fails doesn't change which file is kept up to date.
 
 Where the proofs stop:
@@ -114,10 +115,11 @@ Where the proofs stop:
 - They assume that memory lasts, and that the stack holds the computer's search, which goes at most 22 turns deep. They rely on what the standard library claims, including an unproved claim about its sort, and on its replacing a file whole and never creating one over another.
 
 Only tested:
-- **The diagram.** The marks of the band, the dots and the shading are compared with a slow model of the hull. test/referee.py plays the built program, and checks the pegs, dots, prizes, scores, shifts, turns and prompts with rules and geometry of its own.
+- **The diagram.** The marks of the band, the dots and the shading are compared with a slow model of the hull. test/referee.py plays the built program, and checks the pegs, holds, dots, prizes, scores, shifts, turns and prompts with rules and geometry of its own.
 - **The diagram's width, and its lists.** No line is wider than 79 characters, plain or in color. A prize and the report of a pull name each exposed peg once, and no other. Both are checked in every position of random games, with lists of up to 16 pegs.
+- **What's said about holds:** the panel's list, the turns that a refusal gives, and that any other reason comes first. The list is compared with a model that looks back through the moves.
 - **The options and the commands:** their spelling, their ranges, their messages, which seat plays each color and at what level, the level of `hint`, and color on a terminal. Reading the input and the loop around the turns aren't proved either.
-- **The file's text.** That a saved game loads as the one you left is tested on random games, and by test/referee.py at every prompt. Sorting a file's lines into seats, pegs and moves, `--turn`, the refusals, the text of `moves` and the width of `help` are tested on examples.
+- **The file's text.** That a saved game loads as the one you left, holds included, is tested on random games, and by test/referee.py at every prompt. Sorting a file's lines into seats, hold, pegs and moves, `--turn`, the refusals, the text of `moves` and the width of `help` are tested on examples.
 - **When files are written, and what survives.** A rewrite follows each move and undo. Simulated kills, power cuts and disk failures leave a whole save and harm no other file. Of two runs that save to one new name at once, just one gets it.
 - **The deal:** that it ends, shares the pegs evenly, and checks the balance as NOTES.md says. That its pegs have different holes and letters is also checked at run time.
 - **How well the computer plays.** Its search, which remembers the positions that it has seen, is compared with a plain minimax, and its levels with each other. In endgames where its rival has no shifts left, `hard`'s move is compared with every legal one.

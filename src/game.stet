@@ -56,6 +56,7 @@ pub type Game {
   claim are_distinct(@pegs)
   claim @red.score >= 0 and @blue.score >= 0 and @band.area() >= 0
   claim @starting_area <= area_limit
+  claim every peg in @pegs { peg.held_for <= @hold }  // So with a hold of 0, no peg is ever held.
 
 spec fn are_distinct(pegs: [Peg]) -> Bool {
   every i in 0..pegs.size {
@@ -67,7 +68,7 @@ spec fn are_distinct(pegs: [Peg]) -> Bool {
 
 // Red moves first.
 pub fn Game.new(take pegs: List<Peg>, shifts: ShiftCount, hold: Hold = 0) -> Game {
-  require not pegs.is_empty()
+  require not pegs.is_empty(), every peg in pegs { peg.held_for == 0 }
   require every i in 0..pegs.size {
     every j in 0..i {
       pegs[i].letter != pegs[j].letter and pegs[i].hole != pegs[j].hole
@@ -242,6 +243,13 @@ pub fn Game.play(edit self, move: Move) {
     @pegs == a_turn_later(before.pegs)
       and @band == before.band
       and @player(mover) == before.player(mover)
+  }
+
+  // No move puts a held peg in another hole.
+  claim every peg in before.pegs {
+    every later in @pegs {
+      if later.letter == peg.letter and peg.held_for > 0 { later.hole == peg.hole }
+    }
   }
 
   // Every game ends, however it's played.
