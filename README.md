@@ -101,17 +101,19 @@ Proved, for every position:
 - **Scores.** A pull removes only that peg, and scores the area that the band loses. That equals the triangles between the peg and the new band. No score is negative. Both scores plus the area still enclosed equal the starting area.
 - **Prizes.** The prize worked out for a peg, yours or your rival's, is the area that the band would sweep without it, and is what pulling it now scores. The pegs that it exposes are just those that the band would newly touch.
 - **Shifts.** While area remains and you have a shift left, you can move any inner peg that isn't held to any free hole strictly inside the band, and make no other shift. It costs one shift, changes neither the band nor the scores, and moves no other peg. Neither side ever has more than five shifts, since their type allows no more.
-- **Holds.** A shift holds its peg for exactly N turns, and every move takes one turn off each other hold. No move puts a held peg in another hole. In any game's list of moves, whether they were typed, loaded or the computer's, a peg that's shifted isn't shifted again in the next N turns. With N at 0, no peg is ever held.
+- **Holds.** A shift holds its peg for exactly N turns, and every move takes one turn off each other hold. Nobody can shift a held peg, whether the move is typed, loaded or the computer's. Its owner can still pull it, if the band touches it. With N at 0, no peg is ever held.
 - **Every game ends.** Until then there's always a legal move, and a game can't last more than two turns for each peg and each shift, plus one. Turns that are taken back don't count.
-- **Commands.** A refused move changes nothing, and nor do `peek`, `hint`, `moves`, `show`, `help` or a line that isn't a command. Until the game is over, `undo` restores the position before the last move that was typed, with its holds, as often as there are such moves, loaded ones included. It drops that move and the later ones from the game's list of moves, and each move that's played is added to it. No command or turn changes who plays which color, and none but `quit` abandons the game.
-- **The computer** always finds a legal move, for itself or for a hint. A person is passed over only when passing is the one legal move.
+- **Commands.** Each move that's played is added to the game's list of moves. A refused move changes nothing, and nor do `peek`, `hint`, `moves`, `show`, `help` or a line that isn't a command. No command or turn changes who plays which color, and none but `quit` abandons the game. This leaves out `save`: that it doesn't change the game is only tested.
+- **Undo.** Until the game is over, `undo` restores the position before the last move that was typed, with its holds. It drops that move and the later ones from the list. It can be repeated while any typed move is left, loaded ones included.
+- **The computer** always finds a legal move, for itself or for a hint. It passes for you only when passing is your one legal move.
 - **No crash or hang in play.** Answering any typed line but a `save`, or playing an unasked turn, ends without a panic. That includes drawing the diagram and the prompt, but not writing the file.
-- **Loaded moves are legal.** In any game, loaded or not, each move was legal in its turn and gave the next position. Each line that's taken for a move is played, in order, or the file is refused. The same start and moves always give the same pegs, holds, scores, shifts and turn. Making sense of any text ends without a panic.
-- **Saving spares other files.** A save replaces a file only by a name that this run has loaded or saved. For any other name, it asks for a new file. One that's refused or fails doesn't change which file is kept up to date.
+- **Loaded moves are legal.** In any game, loaded or not, each move was legal in its turn and gave the next position. Each line that's read as a move is played, in order, or the file is refused. The same start and moves always give the same pegs, holds, scores, shifts and turn. Making sense of any text ends without a panic.
+- **Which names a save may replace.** A save replaces a file only if this run has loaded or saved it by that name. Under any other name, it can only create a new file. A save that's refused or fails doesn't change which file is kept up to date.
 
 Where the proofs stop:
 - They take the cross product as the area of one triangle, and take it as known that those triangles tile a convex shape. Tests compare the total with a count of holes, by Pick's theorem.
-- They're about positions, and commands that have been read. Reading a line as the right command, and printing the right text, are only tested. So is naming the winner.
+- They're about positions, and commands that have been read. Reading a line as the right command, and printing the right text, are only tested. So is naming the winner, and that a game starts with the pegs, shifts and hold that your options or your file asked for.
+- They know a file only by its name. If another run or program changes your save, or puts another file in its place, the next save overwrites that without warning. That a save writes the right text, and touches no file but the one named, is only tested.
 - They assume that memory lasts, and that the stack holds the computer's search, which goes at most 22 turns deep. They rely on what the standard library claims, including an unproved claim about its sort, and on its replacing a file whole and never creating one over another.
 
 Only tested:
