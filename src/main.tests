@@ -11,6 +11,7 @@ import ./game { Game }
 import ./wording
 
 fn with_tool(scene: fn()) { scenarios.run(main, autostart: false, scene) }
+fn remove_file(path: Path) { main_host().run_function(() => io.remove_tree(path)) }
 
 test "quitting, or the end of the input, leaves the game" with scenarios {
   with_tool(() => {
@@ -773,5 +774,35 @@ test "help and --help both cover the hold, its range and its line in a file" wit
   with_tool(() => {
     printed = run_command(each("--help", "--board 1 --pegs 2"), input: "help\n").stdout
     for words in ["--hold N", "0 to 4", "\"hold 2\""] { expect printed.contains(words) }
+  })
+}
+
+const changed = "g has changed, and wasn't saved over.\n"
+
+test "a move in one run doesn't erase the moves that another has saved" with scenarios {
+  with_tool(() => {
+    write_file("g", board_11)
+    process = start_command("--load g --save g")
+    _ = reply_to(process, "moves")
+    expect run_command("--load g --save g", input: "h\nn\na\no\n").exit_code == 0
+    reply = reply_to(process, "c")
+    expect read_file("g") == board_11 + "pull H\npull n\npull A\npull o\n"
+    expect reply.contains("11  12\n{changed}Blue to move")
+  })
+}
+
+test "a letter that takes a save's place is left alone, until it's gone" with scenarios {
+  with_tool(() => {
+    process = start_command("--board 11 --blue human --save g")
+    _ = reply_to(process, "h")
+    write_file("g", "Keep this.\n")
+    for line in ["p", "undo", "save g"] { expect reply_to(process, line).contains(changed) }
+    expect reply_to(process, "save b").starts_with("Saving to b.\n")
+    expect reply_to(process, "save g").starts_with(changed)
+    expect read_file("g") == "Keep this.\n"
+
+    remove_file("g")
+    expect reply_to(process, "save g").starts_with("Saving to g.\n")
+    expect read_file("g") == board_11 + "pull H\n"
   })
 }
