@@ -806,3 +806,95 @@ test "a letter that takes a save's place is left alone, until it's gone" with sc
     expect read_file("g") == board_11 + "pull H\n"
   })
 }
+
+// A game of four moves, with no passes.
+const hexagon = "red human\nblue human\nshifts 0\n"
+  + "peg A 2 1\npeg B 6 3\npeg C 2 5\npeg n 5 1\npeg o 5 5\npeg p 1 3\n"
+
+const hexagon_moves: List<Text> = ["pull A\n", "pull n\n", "pull B\n", "pull o\n"]
+
+fn hexagon_after(count: Int) -> Text { hexagon + hexagon_moves[..count].join("") }
+
+type Name = g | other
+
+// What the player types, and what someone else does to the files meanwhile.
+type Event =
+  | move
+  | undo
+  | save(Name)
+  | remove(Name)
+  | write_letter(Name)
+  | write_game(Name, moves: u8)  // Perhaps the very text that this run saved, or is about to.
+  | add_blank_line(Name)
+
+// A plain model of one run's saving.
+type Desk {
+  files: Map<Name, Text>,
+  own: Map<Name, Text>,  // What the run last loaded or saved under each name.
+  current: Name? = none,
+  move_count: Int,
+}
+
+// Returns what the run has to say if it's refused.
+fn Desk.save(edit self, name: Name) -> Text? {
+  if @files.get(name) is some(text) {
+    own = @own.get(name) else return "{name.name} already exists."
+    if text != own { return "{name.name} has changed, and wasn't saved over." }
+  }
+
+  @files[name] = hexagon_after(@move_count)
+  @own[name] = hexagon_after(@move_count)
+  @current = name
+  none
+}
+
+fn Desk.write(edit self, name: Name, text: Str) {
+  @files[name] = text
+  write_file(name.name, text)
+}
+
+// The lines of a reply that aren't about the board.
+fn about_saving(reply: Str) -> List<Text> {
+  reply.lines()
+    .filter(line => line.lower_ascii().contains("sav") or line.contains("exists"))
+    .map(line => copy line)
+}
+
+fn Desk.play(edit self, process: HostProcess, line: Str, step: Int) {
+  @move_count += step
+  refusal = if @current is some(name) { @save(name) } else { none }
+  expect about_saving(reply_to(process, line)).join("\n") == (refusal else "")
+}
+
+fn Desk.act(edit self, process: HostProcess, event: Event) {
+  match event {
+    :move => if @move_count < 3 { @play(process, hexagon_moves[@move_count].trim(), 1) }
+    :undo => if @move_count > 0 { @play(process, "undo", -1) }
+    :save(name) => {
+      said = @save(name) else "Saving to {name.name}."
+      expect about_saving(reply_to(process, "save {name.name}")) == [said]
+    }
+    :remove(name) => {
+      _ = @files.swap_remove(name)
+      remove_file("./{name.name}")
+    }
+    :write_letter(name) => @write(name, "Keep this.\n")
+    :write_game(name, moves) => @write(name, hexagon_after(moves % 5))
+    :add_blank_line(name) => @write(name, (@files.get(name) else "") + "\n")
+  }
+}
+
+test "a save replaces only what this run last loaded or saved there" (events: [Event; 12])
+    with scenarios {
+  with_tool(() => {
+    var desk = Desk { files: Map(), own: Map(), move_count: 2 }
+    desk.write(:g, hexagon_after(2))
+    desk.own[:g] = hexagon_after(2)
+    process = start_command("--load g")
+    _ = reply_to(process, "moves")
+    for event in events {
+      desk.act(process, event)
+      for name in Name.all { expect read_file(name.name) == desk.files.get(name) }
+    }
+  })
+}
