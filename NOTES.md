@@ -21,6 +21,7 @@
 15. No held peg is ever shifted, by me, the computer, a hint or a loaded file.
 16. Undoing or loading gives back each hold exactly as it was.
 17. With `--hold 0`, no peg is ever held, and games play and save as they did before there were holds.
+18. A save replaces only what this run itself last loaded or saved there.
 
 ## Other rules that a player would notice
 - The board has 12 columns and 9 rows of holes, and one point is the area of one square between them.
@@ -44,6 +45,8 @@
 - `moves` lists the moves that stand, each numbered, with its report and the scores after it.
 - `save FILE` and `--save FILE` write the game at once, and again after every move and undo. A refused move, or an `undo` with nothing to take back, writes nothing.
 - A save never replaces a file unless this run loaded or saved it by that very name, so `./game` isn't `game`. A folder or a broken link counts as an existing file. After a refused or failed `save`, any earlier saving goes on.
+- A file has changed if any byte is different, even a space, or if a folder has taken its place. Once it holds the old bytes again, saving goes on. One that can't be read gives `Can't save to g.`
+- If a save reports a failure, but its text is then found in the file, that text counts as this run's.
 - `save` needs a space or a tab after it. A comma is part of the file's name, and `~` isn't expanded.
 - A file's first three lines that aren't blank give `red`, `blue` and `shifts`, in that order. Every peg comes before the first move. Every pass has to be written, even one with no other choice.
 - A line such as `hold 2`, from 0 to 4, may come straight after `shifts`, and nowhere else. Without one, the hold is 0, and a save leaves out `hold 0`.

@@ -66,6 +66,8 @@ A hold doesn't stop a pull. If the band snaps onto a held peg, its owner can pul
 
 `save FILE` writes the game, and then silently rewrites the file after every move and undo. FILE is the rest of the line, and keeps its case. A later `save` switches files, and `--save FILE` saves from the start. An existing file is refused, unless this run loaded or saved it by that very name. If a write fails, the game says so and goes on, and the next move or undo tries again. A save that fails or is interrupted leaves the last one whole. An interrupted one may leave a hidden temporary file beside it.
 
+A save replaces a file only if it still holds exactly what this run last loaded from it or saved to it. Otherwise you get `g has changed, and wasn't saved over.`, play goes on, and the next move or undo checks again. A file that's gone is written anew. Runs of this game on one machine take turns to save, so they can't overwrite each other. But if another program changes the file in the instant between the last check and the replacement, its change is lost.
+
 `--load FILE` lists the moves, draws the board and plays on, or gives the result of a finished game. Loading alone saves nothing.
 
     tmp/main --load game.txt --save game.txt  # resume, and go on saving
@@ -108,12 +110,12 @@ Proved, for every position:
 - **The computer** always finds a legal move, for itself or for a hint. It passes for you only when passing is your one legal move.
 - **No crash or hang in play.** Answering any typed line but a `save`, or playing an unasked turn, ends without a panic. That includes drawing the diagram and the prompt, but not writing the file.
 - **Loaded moves are legal.** In any game, loaded or not, each move was legal in its turn and gave the next position. Each line that's read as a move is played, in order, or the file is refused. The same start and moves always give the same pegs, holds, scores, shifts and turn. Making sense of any text ends without a panic.
-- **Which names a save may replace.** A save replaces a file only if this run has loaded or saved it by that name. Under any other name, it can only create a new file. A save that's refused or fails doesn't change which file is kept up to date.
+- **What a save may replace.** A save replaces a file only if it was just found to hold exactly what this run last loaded or saved by that name. Otherwise it can only create a new file. A save that's refused or fails doesn't change which file is kept up to date.
 
 Where the proofs stop:
 - They take the cross product as the area of one triangle, and take it as known that those triangles tile a convex shape. Tests compare the total with a count of holes, by Pick's theorem.
 - They're about positions, and commands that have been read. Reading a line as the right command, and printing the right text, are only tested. So is naming the winner, and that a game starts with the pegs, shifts and hold that your options or your file asked for.
-- They know a file only by its name. If another run or program changes your save, or puts another file in its place, the next save overwrites that without warning. That a save writes the right text, and touches no file but the one named, is only tested.
+- They cover the check before a save, and leave the time between that and the write to the standard library. That a save writes the right text, checks and touches no file but the one named, and gives the right message, is only tested.
 - They assume that memory lasts, and that the stack holds the computer's search, which goes at most 22 turns deep. They rely on what the standard library claims, including an unproved claim about its sort, and on its replacing a file whole and never creating one over another.
 
 Only tested:
@@ -122,6 +124,6 @@ Only tested:
 - **What's said about holds:** the panel's list, the turns that a refusal gives, and that any other reason comes first. The list is compared with a model that looks back through the moves.
 - **The options and the commands:** their spelling, their ranges, their messages, which seat plays each color and at what level, the level of `hint`, and color on a terminal. Reading the input and the loop around the turns aren't proved either.
 - **The file's text.** That a saved game loads as the one you left, holds included, is tested on random games, and by test/referee.py at every prompt. Sorting a file's lines into seats, hold, pegs and moves, `--turn`, the refusals, the text of `moves` and the width of `help` are tested on examples.
-- **When files are written, and what survives.** A rewrite follows each move and undo. Simulated kills, power cuts and disk failures leave a whole save and harm no other file. Of two runs that save to one new name at once, just one gets it.
+- **When files are written, and what survives.** A rewrite follows each move and undo. Simulated kills, power cuts and disk failures leave a whole save and harm no other file. Of two runs that save to one name at once, just one gets it. Random moves, undos and saves, mixed with other people's changes to the files, are compared with a model.
 - **The deal:** that it ends, shares the pegs evenly, and checks the balance as NOTES.md says. That its pegs have different holes and letters is also checked at run time.
 - **How well the computer plays.** Its search, which remembers the positions that it has seen, is compared with a plain minimax, and its levels with each other. In endgames where its rival has no shifts left, `hard`'s move is compared with every legal one.

@@ -14,7 +14,8 @@ import ./wording
 // Pull a Peg: pull your pegs from a stretched rubber band, and score the area that it sweeps.
 //
 // In play, "moves" lists the moves, and "save FILE" saves as --save does.
-// A save won't replace a file unless this run loaded or saved it by that name.
+// A save replaces a file only if it still holds just what this run last loaded
+// from it or saved to it, by that name.
 // A file has the lines "red human", "blue easy" and "shifts 2", then pegs such
 // as "peg A 5 9" (column, row), then moves such as "pull A". You may write one.
 // For holds, it has a line such as "hold 2" straight after the shifts.

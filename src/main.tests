@@ -807,6 +807,49 @@ test "a letter that takes a save's place is left alone, until it's gone" with sc
   })
 }
 
+test "a folder that takes a save's place is left alone" with scenarios {
+  with_tool(() => {
+    process = start_command("--board 11 --blue human --save g")
+    _ = reply_to(process, "moves")
+    remove_file("g")
+    write_file("g/letter", "Keep this.\n")
+    expect reply_to(process, "h").contains(changed)
+    expect read_file("g/letter") == "Keep this.\n"
+  })
+}
+
+test "of two runs that move in one saved game at once, just one saves over it" with scenarios {
+  with_tool(() => {
+    write_file("g", own_board)
+    runs = [start_command("--load g --save g"), start_command("--load g --save g")]
+    for run in runs { _ = reply_to(run, "moves") }
+    simulate(except: [:crash, :power_loss, :error], () => {
+      runs[0].type_text("a\nquit\n")
+      runs[1].type_text("b\nquit\n")
+      for run in runs { expect run.wait_for_exit(1m) is not none }
+    })
+
+    refused = runs.map(run => run.stdout().contains(changed))
+    expect refused[0] != refused[1]
+    expect read_file("g") == own_board + if refused[1] { "pull A\n" } else { "pull B\n" }
+  })
+}
+
+test "a save that fails at any step isn't taken for someone else's change" with scenarios {
+  step = each(0..12)
+  with_tool(() => {
+    process = start_command("--board 11 --blue human --save g")
+    _ = reply_to(process, "moves")
+    main_host().edit_disk(disk => { disk.failing_changes = [step] })
+    reply = reply_to(process, "h")
+    if step == 0 { expect reply.contains("Can't save to g.") }
+    if step == 11 { expect about_saving(reply) == [] }  // So no step was left out.
+    main_host().edit_disk(disk => { disk.failing_changes = [] })
+    expect about_saving(reply_to(process, "n")) == []
+    expect read_file("g") == board_11 + "pull H\npull n\n"
+  })
+}
+
 // A game of four moves, with no passes.
 const hexagon = "red human\nblue human\nshifts 0\n"
   + "peg A 2 1\npeg B 6 3\npeg C 2 5\npeg n 5 1\npeg o 5 5\npeg p 1 3\n"

@@ -1,14 +1,16 @@
-// Keeps a game saved, without ever replacing someone else's file.
+// Keeps a game saved, without ever replacing someone else's work.
+import file_changes { Snapshot }
 import io
 import system
 
-pub type SaveError = already_exists(Text) | cannot_write(Text)
+pub type SaveError = already_exists(Text) | has_changed(Text) | cannot_write(Text)
 
 pub type Saver {
-  own_names: Set<Text> = Set(),  // The files that this run may replace, spelled as they were given.
-  current: Text? = none,         // The file that follows the game.
+  // What this run last loaded from each file or saved to it, by the name as it was given.
+  own: Map<Text, List<u8>> = Map(),
+  current: Text? = none,  // The file that follows the game.
 }
-  claim if @current is some(name) { @own_names.has(name) }
+  claim if @current is some(name) { @own.has(name) }
 
 pub fn Saver.new() -> Saver { Saver {} }
 
@@ -17,40 +19,75 @@ fn path_of(name: Str) -> Path { system.any_path(name) }
 
 // Reads a file, which this run may then save to.
 pub fn Saver.load(edit self, name: Str) -> Text {
-  claim every own in @own_names { (old @own_names).has(own) or (succeeds and own == name) }
+  claim if fails { identical(self, old self) }
+  claim if succeeds {
+    any io.read(_, _) returned bytes { @owns(name, bytes, old self) }
+  }
 
   bytes = io.read(path_of(name))
-  @own_names.add(name)
+  @own[name] = bytes
   bytes.utf8_lossy()
+}
+
+// These bytes are now the run's own under this name, and its other files are as they were.
+spec fn Saver.owns(self, name: Str, bytes: [u8], before: Saver) -> Bool {
+  (@own.get(name) is some(own) and own == bytes)
+    and every other: Text { other == name or @own.get(other) == before.own.get(other) }
 }
 
 // Writes the file, and makes it the one that `rewrite` keeps up to date.
 pub fn Saver.save_to(edit self, name: Str, text: Str) {
-  claim before replace_file(replaced, _) { (old @own_names).has(replaced) }
-  claim never uses files except [replace_file, io.save_new]
-  claim if fails { identical(self, old self) }
-  claim if succeeds { @current == name }
-  claim every own in @own_names { (old @own_names).has(own) or own == name }
+  claim before Snapshot.replace_if_unchanged(found, _, _, _) { (old self).may_replace(name, found) }
+  claim never uses files except [files.read, Snapshot.replace_if_unchanged, io.save_new]
+  claim @current == if succeeds { name } else { old @current }
+  claim @owns(name, text.bytes, old self) or (fails and identical(self, old self))
 
-  if @own_names.has(name) { replace_file(name, text) } else { create_file(name, text) }
-  @own_names.add(name)
+  // A failed save changes nothing, unless it went to the run's own file and left its text there.
+  claim if fails and not identical(self, old self) {
+    Snapshot.replace_if_unchanged called and holds returned true
+  }
+
+  if @own.has(name) { @replace_file(name, text) } else { create_file(name, text) }
+  @own[name] = text.bytes
   @current = name
 }
 
-pub fn Saver.rewrite(self, text: Str) {
-  claim before replace_file(replaced, _) { @own_names.has(replaced) }
-  claim never uses files except [replace_file]
+pub fn Saver.rewrite(edit self, text: Str) {
+  claim never uses files except [Saver.save_to]
+  claim before Saver.save_to(_, name, _) { old @current == name }
 
-  if @current is some(name) { replace_file(name, text) }
+  if copy @current is some(name) { @save_to(name, text) }
 }
 
-fn replace_file(name: Str, text: Str) {
-  io.save(path_of(name), text) catch e {
-    if e.reason is not :busy { fail SaveError.cannot_write(name) }
+spec fn Saver.may_replace(self, name: Str, found: Snapshot) -> Bool {
+  @own.has(name) and (found.bytes is none or found.bytes == @own.get(name))
+}
 
-    // Another run is trying to create this file, and will be refused. `update` waits for that.
-    io.update(path_of(name), _ => copy text.bytes) catch _ { fail SaveError.cannot_write(name) }
+fn Saver.replace_file(edit self, name: Str, text: Str) {
+  require @own.has(name)
+
+  found = file_changes.snapshot(path_of(name), max_bytes: @own[name].size) catch e {
+    fail replace_error(name, e)
   }
+
+  if found.bytes is some(bytes) and bytes != @own[name] { fail SaveError.has_changed(name) }
+  found.replace_if_unchanged(path_of(name), text) catch e {
+    // A save can fail after its file is in place, and that mustn't pass for someone else's work.
+    if e.reason is not :changed and holds(name, text) { @own[name] = text.bytes }
+    fail replace_error(name, e)
+  }
+}
+
+fn replace_error(name: Str, error: io.Error) -> SaveError {
+  match error.reason {
+    :changed | :too_large | :is_folder | :not_file => :has_changed(name)
+    else => :cannot_write(name)
+  }
+}
+
+// False if the file can't be read, since it's then not known to be this run's.
+fn holds(name: Str, text: Str) -> Bool {
+  (io.read(path_of(name), max_bytes: text.size) catch _ { return false }) == text.bytes
 }
 
 fn create_file(name: Str, text: Str) {

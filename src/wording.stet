@@ -29,7 +29,9 @@ pub const help = """
   the next N turns, counting both players' turns and passes. The panel lists
   the held pegs. If the band snaps onto one, its owner can still pull it.
 
-  A save won't replace a file unless this run loaded or saved it by that name.
+  A save replaces a file only if it still holds just what this run last loaded
+  from it or saved to it, by that name.
+
   Start with --save FILE to save from the first move, or --load FILE to resume.
   With --load, --turn N goes back to just before move N, --red and --blue
   change the seats, and undo reaches back into the loaded moves.
@@ -114,6 +116,7 @@ pub fn mistake(reason: Mistake) -> Text {
 pub fn save_error(reason: SaveError) -> Text {
   match reason {
     :already_exists(name) => "{name} already exists."
+    :has_changed(name) => "{name} has changed, and wasn't saved over."
     :cannot_write(name) => "Can't save to {name}."
   }
 }
