@@ -850,6 +850,27 @@ test "a save that fails at any step isn't taken for someone else's change" with 
   })
 }
 
+test "looking back with --turn doesn't erase the game" with scenarios {
+  with_tool(() => {
+    write_file("g", own_board + own_moves)
+    run = run_command("--load g --turn 1 --save g", input: "quit\n")
+    expect read_file("g") == own_board + own_moves
+    expect run == CommandResult { exit_code: 2, stderr: "pull-a-peg: g already exists.\n" }
+  })
+}
+
+test "after --turn, the game can be saved only elsewhere" with scenarios {
+  game =
+    board_11.replace("shifts 2\n", "shifts 2\nhold 4\n") + "shift G 7 3\npull n\npull I\npull o\n"
+  with_tool(() => {
+    write_file("g", game + "pull A\np\n")
+    run = run_command("--load g --turn 5", input: "save g\nsave retry\npull G\nquit\n")
+    expect about_saving(run.stdout) == ["g already exists.", "Saving to retry."]
+    expect run.exit_code == 0 and run.stdout.contains("\nRed pulls G for 0.\n")
+    expect read_file("g") == game + "pull A\np\n" and read_file("retry") == game + "pull G\n"
+  })
+}
+
 // A game of four moves, with no passes.
 const hexagon = "red human\nblue human\nshifts 0\n"
   + "peg A 2 1\npeg B 6 3\npeg C 2 5\npeg n 5 1\npeg o 5 5\npeg p 1 3\n"
