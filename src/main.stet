@@ -121,6 +121,9 @@ fn new_game(options: Options) -> (Session, List<Text>) {
 }
 
 fn loaded_game(name: Str, options: Options, edit saver: Saver) -> (Session, List<Text>) {
+  // A game that's cut back gains no right to any file, so it can't erase the moves that it dropped.
+  claim if options.turn is not none { identical(saver, old saver) }
+
   text = saver.load(name) catch e { fail CannotStart { reason: e.unquoted() } }
   var saved = game_file.decode(text) catch e {
     fail CannotStart { reason: "{name}: {wording.unsound(e)}" }

@@ -948,13 +948,15 @@ fn Desk.act(edit self, process: HostProcess, event: Event) {
   }
 }
 
-test "a save replaces only what this run last loaded or saved there" (events: [Event; 12])
-    with scenarios {
+test "a save replaces only what this run last loaded or saved there" (
+  looks_back: Bool,
+  events: [Event; 12],
+) with scenarios {
   with_tool(() => {
-    var desk = Desk { files: Map(), own: Map(), move_count: 2 }
+    var desk = Desk { files: Map(), own: Map(), move_count: if looks_back { 1 } else { 2 } }
     desk.write(:g, hexagon_after(2))
-    desk.own[:g] = hexagon_after(2)
-    process = start_command("--load g")
+    if not looks_back { desk.own[:g] = hexagon_after(2) }
+    process = start_command(if looks_back { "--load g --turn 2" } else { "--load g" })
     _ = reply_to(process, "moves")
     for event in events {
       desk.act(process, event)
