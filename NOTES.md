@@ -21,7 +21,7 @@
 15. No held peg is ever shifted, by me, the computer, a hint or a loaded file.
 16. Undoing or loading gives back each hold exactly as it was.
 17. With `--hold 0`, no peg is ever held, and games play and save as they did before there were holds.
-18. A save replaces only what this run itself last loaded or saved there.
+18. A save replaces only what this run itself last loaded or saved there, and never a file loaded with `--turn`.
 
 ## Other rules that a player would notice
 - The board has 12 columns and 9 rows of holes, and one point is the area of one square between them.
@@ -52,7 +52,7 @@
 - A line such as `hold 2`, from 0 to 4, may come straight after `shifts`, and nowhere else. Without one, the hold is 0, and a save leaves out `hold 0`.
 - In a file, a tab counts as a space, and commas are allowed only in moves. A byte-order mark at the start is ignored, and the last line needs no newline.
 - `--load` refuses the whole file at its first fault, even one after `--turn`. Pegs that enclose no area are reported at the line of the first move, if there is one.
-- `--turn N` drops move N and the later ones from the game. The file loses them only if it's saved to.
+- `--turn N` drops move N and the later ones from the game. The file keeps them, even if N is its last move. Only once it's gone can the run save by its name.
 - A refusal at the start prints only on standard error, changes no file, and exits with 2.
 - Commands ignore case, apart from a file's name, and an empty line redraws the board. The end of the input acts as `quit`, which exits with 0.
 - Pegs are colored only on a terminal, and not if `NO_COLOR` is set.

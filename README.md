@@ -74,7 +74,7 @@ A save replaces a file only if it still holds exactly what this run last loaded 
     tmp/main --load game.txt --turn 7         # retry from just before move 7
     tmp/main --load game.txt --blue hard      # change who plays a color
 
-`--turn` takes 1 to the number of moves, and drops that move and the later ones. If you save to the same file, it loses them too. `undo` reaches back into loaded moves: one counts as typed if a person now plays its color, unless it was a pass with no other choice.
+`--turn` takes 1 to the number of moves, and drops that move and the later ones. The file keeps them: `--save` and `save` refuse it as they would any existing file, so save a retry under a new name. `undo` reaches back into loaded moves: one counts as typed if a person now plays its color, unless it was a pass with no other choice.
 
 You can write a file yourself, to set out your own board:
 
@@ -110,7 +110,7 @@ Proved, for every position:
 - **The computer** always finds a legal move, for itself or for a hint. It passes for you only when passing is your one legal move.
 - **No crash or hang in play.** Answering any typed line but a `save`, or playing an unasked turn, ends without a panic. That includes drawing the diagram and the prompt, but not writing the file.
 - **Loaded moves are legal.** In any game, loaded or not, each move was legal in its turn and gave the next position. Each line that's read as a move is played, in order, or the file is refused. The same start and moves always give the same pegs, holds, scores, shifts and turn. Making sense of any text ends without a panic.
-- **What a save may replace.** A save replaces a file only if it was just found to hold exactly what this run last loaded or saved by that name. Otherwise it can only create a new file. A save that's refused or fails doesn't change which file is kept up to date.
+- **What a save may replace.** A save replaces a file only if it was just found to hold exactly what this run last loaded or saved by that name. Otherwise it can only create a new file. Loading with `--turn` gives no right to replace anything. A save that's refused or fails doesn't change which file is kept up to date.
 
 Where the proofs stop:
 - They take the cross product as the area of one triangle, and take it as known that those triangles tile a convex shape. Tests compare the total with a count of holes, by Pick's theorem.

@@ -15,7 +15,7 @@ import ./wording
 //
 // In play, "moves" lists the moves, and "save FILE" saves as --save does.
 // A save replaces a file only if it still holds just what this run last loaded
-// from it or saved to it, by that name.
+// from it or saved to it, by that name, and never one that's loaded with --turn.
 // A file has the lines "red human", "blue easy" and "shifts 2", then pegs such
 // as "peg A 5 9" (column, row), then moves such as "pull A". You may write one.
 // For holds, it has a line such as "hold 2" straight after the shifts.
@@ -124,7 +124,10 @@ fn loaded_game(name: Str, options: Options, edit saver: Saver) -> (Session, List
   // A game that's cut back gains no right to any file, so it can't erase the moves that it dropped.
   claim if options.turn is not none { identical(saver, old saver) }
 
-  text = saver.load(name) catch e { fail CannotStart { reason: e.unquoted() } }
+  text = (if options.turn is none { saver.load(name) } else { saving.look_at(name) }) catch e {
+    fail CannotStart { reason: e.unquoted() }
+  }
+
   var saved = game_file.decode(text) catch e {
     fail CannotStart { reason: "{name}: {wording.unsound(e)}" }
   }

@@ -614,9 +614,10 @@ test "--turn takes each move's number, and keeps just the moves before it" with 
   with_tool(() => {
     write_file("a", own_board + own_moves)
     write_file("cut", own_board + own_moves.lines()[..turn - 1].join("\n"))
-    run = run_command("--load a --turn {turn} --save a")
+    run = run_command("--load a --turn {turn} --save b")
     expect run.stdout.replace("from a.", "from cut.") == run_command("--load cut --save cut").stdout
-    expect run.exit_code == 0 and read_file("a") == read_file("cut")
+    expect run.exit_code == 0 and read_file("b") == read_file("cut")
+    expect read_file("a") == own_board + own_moves
   })
 }
 
@@ -721,10 +722,10 @@ test "a file may shift a peg straight back, unless it has a hold" with scenarios
 test "--turn gives back the holds of that turn, and the save keeps its hold" with scenarios {
   with_tool(() => {
     write_file("a", fenced_in("hold 2\n") + "shift n 7 5\npass\npull E\n")
-    run = run_command("--load a --turn 3 --save a", input: "shift n 6 5\n")
+    run = run_command("--load a --turn 3 --save b", input: "shift n 6 5\n")
     expect run.stdout.contains("   n is held for 1 turn\n")
     expect run.stdout.contains("\nPeg n is held for 1 turn.\n")
-    expect read_file("a") == fenced_in("hold 2\n") + "shift n 7 5\npass\n"
+    expect read_file("b") == fenced_in("hold 2\n") + "shift n 7 5\npass\n"
   })
 }
 

@@ -17,6 +17,9 @@ pub fn Saver.new() -> Saver { Saver {} }
 // The player may save wherever their own account can.
 fn path_of(name: Str) -> Path { system.any_path(name) }
 
+// Reads a file, without gaining the right to replace it.
+pub fn look_at(name: Str) -> Text { io.read(path_of(name)).utf8_lossy() }
+
 // Reads a file, which this run may then save to.
 pub fn Saver.load(edit self, name: Str) -> Text {
   claim if fails { identical(self, old self) }

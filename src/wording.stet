@@ -30,7 +30,7 @@ pub const help = """
   the held pegs. If the band snaps onto one, its owner can still pull it.
 
   A save replaces a file only if it still holds just what this run last loaded
-  from it or saved to it, by that name.
+  from it or saved to it, by that name, and never one loaded with --turn.
 
   Start with --save FILE to save from the first move, or --load FILE to resume.
   With --load, --turn N goes back to just before move N, --red and --blue
