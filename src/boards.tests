@@ -1,6 +1,6 @@
 // Boards for tests to share.
 import random
-import ./game { Game, Hold, Move, Peg, max_shifts }
+import ./game { Color, Game, Hold, Move, Peg, max_shifts }
 import ./grid { Hole, all_holes }
 
 // Capital letters are red, and small ones are blue. Each side has one shift.
@@ -66,13 +66,41 @@ pub fn walled(edit rng: random.Rng) -> Game {
   Game.new(pegs, shifts: rng.below(max_shifts + 1))
 }
 
-pub fn random_move(edit rng: random.Rng, game: Game) -> Move {
-  if game.can_shift() and rng.below(4) == 0 {
-    (peg, hole) = (rng.sample(game.shiftable_pegs(), 1)[0], rng.sample(game.open_holes(), 1)[0])
-    return :shift(peg.letter, hole)
-  }
+fn random_shift(edit rng: random.Rng, game: Game) -> Move {
+  (peg, hole) = (rng.sample(game.shiftable_pegs(), 1)[0], rng.sample(game.open_holes(), 1)[0])
+  :shift(peg.letter, hole)
+}
 
+pub fn random_move(edit rng: random.Rng, game: Game) -> Move {
+  if game.can_shift() and rng.below(4) == 0 { return random_shift(edit rng, game) }
   if rng.choice(game.outer_pegs(game.turn)) is some(peg) { :pull(peg.letter) } else { :pass }
+}
+
+// A position with this many pegs and close scores, where only the player to move has shifts left.
+// The board is cramped, so that a slow model can try every shift.
+pub fn endgame(edit rng: random.Rng, pegs_left: Int, hold: Hold) -> Game {
+  holes = all_holes().filter(hole => hole.x <= 6 and hole.y <= 6)
+  loop {
+    shifts = 1 + rng.below(3)
+    var pegs = List<Peg>()
+    for index, hole in rng.sample(holes, pegs_left + shifts) {
+      color = Color.all[rng.below(2)]
+      pegs.push(Peg { letter: Char('A' + u8(index)), color, hole })
+    }
+
+    var game = Game.new(pegs, shifts, hold)
+    spender = Color.all[rng.below(2)]
+    while not game.is_over() and (game.player(spender).shifts > 0 or game.turn == spender) {
+      is_spending = game.turn == spender and game.can_shift()
+      game.play(if is_spending { random_shift(edit rng, game) } else { random_move(edit rng, game) })
+    }
+
+    if game.pegs.size == pegs_left
+      and game.player(game.turn).shifts > 0
+      and 3 * game.lead(:red).abs() < game.band.area() {
+      return game
+    }
+  }
 }
 
 // Every position of some random games on crowded boards, from the first to the last.

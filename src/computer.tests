@@ -1,5 +1,5 @@
 import random
-import ./boards { board, holding, scatter }
+import ./boards { board, endgame, holding, scatter }
 import ./deal
 import ./game { Color, Hold }
 import ./grid { Hole, all_holes }
@@ -171,6 +171,26 @@ test "once its rival is out of shifts, hard gives up no sure win or draw in an e
     result = sure_result(game)
     expect -result_of_pulls(game.after(choose(game, :hard))) == result
     expect lead_when_played_out(game).sign() >= result
+  }
+}
+
+// The best result that `color` can force with up to this many shifts, if the rival has none.
+fn forced_result(game: Game, color: Color, shifts: Int) -> Int {
+  if model.can_force(game, color, shifts, goal: 1) { return 1 }
+  if model.can_force(game, color, shifts, goal: 0) { 0 } else { -1 }
+}
+
+test "no win or draw is given up that two shifts could force, on any turns" {
+  set_time_limit(120s)
+  (level, pegs_left) = each((Level.normal, 5), (Level.hard, 7), (Level.hard, 8))
+  hold = each(0..=4)
+  var rng = random.new(hold)
+  for _ in 0..60 {
+    game = endgame(edit rng, pegs_left, hold)
+    shifts = min(game.player(game.turn).shifts, 2)
+    move = choose(game, level)
+    expect forced_result(game.after(move), game.turn, shifts - Int(move is :shift(_, _)))
+      == forced_result(game, game.turn, shifts)
   }
 }
 

@@ -1,5 +1,5 @@
-// A slow model of the band, which shares no geometry with the program and never finds a corner.
-import ./game { Move, Peg }
+// Slow models. The band's shares no geometry with the program, and never finds a corner.
+import ./game { Color, Game, Move, Peg }
 import ./grid { Halves, Hole, all_holes }
 
 pub type Place = outside | touching | inside
@@ -57,4 +57,24 @@ pub fn exposed(pegs: [Peg], pulled: Peg) -> List<Text> {
 pub fn held_for(moves: [Move], hold: Int, letter: Char) -> Int {
   at = moves.find_last_where(move => move is :shift(peg, _) and peg == letter) else return 0
   max(hold - moves[at + 1..].size, 0)
+}
+
+// Whether `color` can end at least `goal` ahead against every reply, if it spends no more than this
+// many shifts. It follows each line to the end of the game, and remembers nothing.
+pub fn can_force(game: Game, color: Color, shifts: Int, goal: Halves) -> Bool {
+  if game.is_over() { return game.player(color).score - game.player(color.rival()).score >= goal }
+  is_mine = game.turn == color
+  var moves: List<Move> = [Move.pass] + game.pegs.map(peg => Move.pull(peg.letter))
+  if is_mine and shifts > 0 {
+    for hole in game.open_holes() {
+      for peg in game.inner_pegs() { moves.push(:shift(peg.letter, hole)) }
+    }
+  }
+
+  for move in moves {
+    next = game.after(move) catch _ { continue }
+    if can_force(next, color, shifts - Int(move is :shift(_, _)), goal) == is_mine { return is_mine }
+  }
+
+  not is_mine
 }
