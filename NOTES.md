@@ -22,6 +22,7 @@
 16. Undoing or loading gives back each hold exactly as it was.
 17. With `--hold 0`, no peg is ever held, and games play and save as they did before there were holds.
 18. A save replaces only what this run itself last loaded or saved there, and never a file loaded with `--turn`.
+19. Once the rival has no shifts left, the computer and hints give up no win that up to two of their shifts can force, on any turns, and failing that no such draw. That holds from 11 pegs down for `hard` and `hint`, and from 5 down for `normal`.
 
 ## Other rules that a player would notice
 - The board has 12 columns and 9 rows of holes, and one point is the area of one square between them.
@@ -38,9 +39,9 @@
 - The game ends when the band encloses no area. The higher score wins, and equal scores draw. The program then exits, so `undo` can't take the last move back, though `--turn` can resume a saved game before it.
 - The same `--board` and `--pegs` always give the same scatter, in later versions too. The outer pegs are shared evenly, and Blue gets an odd one.
 - The deal skips scatters that the best pulls would make lopsided. It allows a gap of 2 points, and half a point more for each scatter that it has skipped. It ignores shifts, and with more than 9 pegs a side it checks only the first 10 turns, so those boards can be lopsided.
-- The computer considers its own shift on the current turn, and only pulls after that, so it doesn't foresee your shifts. `hint` gives the move of its hard level.
-- The hard level looks 10 turns ahead for just the 12 shifts that look best after 4. With 11 pegs or fewer on the board, it follows every pull and shift to the end of the game. The normal level does that with 5 or fewer.
-- The computer saves a shift that would gain little. But once it's searching to the end and you have no shifts left, it always spends one that turns a loss into a draw or a win, or a draw into a win.
+- Outside rule 19, the computer considers its own shift on the current turn, and only pulls after that. It never foresees your shifts. `hint` gives the move of its hard level.
+- The hard level looks 10 turns ahead for just the 12 shifts that look best after 4. With 11 pegs or fewer on the board, it follows each move that it could make now, with pulls, to the end of the game. The normal level does that with 5 or fewer.
+- The computer saves a shift that would gain little, unless it's needed for rule 19. Under that rule it plays its usual move if that keeps the result, and otherwise a pull or a pass in preference to a shift. It makes sure of the result, and not of the largest margin.
 - `undo` goes back to before the last move that a person typed, and can be repeated. A loaded move counts as typed if a person now plays its color, unless it was a pass with no other choice.
 - `moves` lists the moves that stand, each numbered, with its report and the scores after it.
 - `save FILE` and `--save FILE` write the game at once, and again after every move and undo. A refused move, or an `undo` with nothing to take back, writes nothing.

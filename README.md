@@ -39,7 +39,9 @@ Build it with `stet build`, and then:
 
 `--pegs` takes 2 to 13, and is 9 by default. Boards with more than 9 pegs a side can be lopsided, since the deal checks only their first 10 turns. `--shifts` takes 0 to 5, and is 2 by default.
 
-Each color is played by `human`, or by the computer at `easy` (takes the biggest prize), `normal` (looks 4 turns ahead) or `hard` (10 turns, and to the end of the game once 11 pegs are left). No level foresees its rival's shifts. A hint is `hard`'s move, and is therefore no promise.
+Each color is played by `human`, or by the computer at `easy` (takes the biggest prize), `normal` (looks 4 turns ahead) or `hard` (10 turns, and to the end of the game once 11 pegs are left). A hint is `hard`'s move.
+
+With 11 pegs or fewer, and a rival who has no shifts left, `hard` and `hint` keep any win that can be forced with up to two of their remaining shifts, on any turns, respecting holds. Failing that, they keep any such draw. So does `normal`, with 5 pegs or fewer. A reply on a dealt board takes five seconds at most. Outside those limits a hint is no promise: no level foresees its rival's shifts, or plans a third of its own.
 
 | Type | To |
 |-|-|
@@ -126,4 +128,4 @@ Only tested:
 - **The file's text.** That a saved game loads as the one you left, holds included, is tested on random games, and by test/referee.py at every prompt. Sorting a file's lines into seats, hold, pegs and moves, `--turn`, the refusals, the text of `moves` and the width of `help` are tested on examples.
 - **When files are written, and what survives.** A rewrite follows each move and undo. Simulated kills, power cuts and disk failures leave a whole save and harm no other file. Of two runs that save to one name at once, just one gets it. Random moves, undos and saves, mixed with other people's changes to the files, are compared with a model.
 - **The deal:** that it ends, shares the pegs evenly, and checks the balance as NOTES.md says. That its pegs have different holes and letters is also checked at run time.
-- **How well the computer plays.** Its search, which remembers the positions that it has seen, is compared with a plain minimax, and its levels with each other. In endgames where its rival has no shifts left, `hard`'s move is compared with every legal one.
+- **How well the computer plays.** Its search, which remembers the positions that it has seen, is compared with a plain minimax, and its levels with each other. That it keeps a sure win or draw is tested on random endgames: against a plain search of two shifts on any turns, with every hold and up to 8 pegs, and against every legal move with up to 11.

@@ -92,12 +92,14 @@ pub fn endgame(edit rng: random.Rng, pegs_left: Int, hold: Hold) -> Game {
     spender = Color.all[rng.below(2)]
     while not game.is_over() and (game.player(spender).shifts > 0 or game.turn == spender) {
       is_spending = game.turn == spender and game.can_shift()
-      game.play(if is_spending { random_shift(edit rng, game) } else { random_move(edit rng, game) })
+      game.play(
+        if is_spending { random_shift(edit rng, game) } else { random_move(edit rng, game) }
+      )
     }
 
     if game.pegs.size == pegs_left
-      and game.player(game.turn).shifts > 0
-      and 3 * game.lead(:red).abs() < game.band.area() {
+        and game.player(game.turn).shifts > 0
+        and 3 * game.lead(:red).abs() < game.band.area() {
       return game
     }
   }

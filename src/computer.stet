@@ -1,7 +1,9 @@
 // The computer's play: an alpha-beta search through the layers of pegs.
 import ./band { area_limit }
-import ./game { Color, Game, Move }
+import ./game { Color, Game, Move, max_hold }
 import ./grid { Halves, columns, rows }
+
+part endgame
 
 // `depth` is how many turns it looks ahead, counting its own. The gains that a deep search finds in
 // a shift are far off, and easy for the rival to spoil with another, so it needs more `caution`.
@@ -20,11 +22,13 @@ const shortlist_size = 12
 // A move, and the lead that the player who makes it can expect.
 data Choice { move: Move, lead: Halves }
 
-// All that decides how a search goes on: the holes of each color's pegs, a bit for each, whose turn
-// it is, and how many turns are left.
-data Outlook { holes: [[u16; rows]; 2], turn: Color, depth: Int }
+// The holes of each color's pegs, a bit for each.
+type Holes = [[u16; rows]; 2]
 
-// What's known so far of how much the player to move can add to their lead.
+// All that decides how a search goes on: the pegs, whose turn it is, and how many turns are left.
+data Outlook { holes: Holes, turn: Color, depth: Int }
+
+// What's known so far of how much a player can add to their lead.
 data Gain { least: Change = -2 * area_limit, most: Change = 2 * area_limit }
 type Change = Int where -2 * area_limit <= it <= 2 * area_limit
 
@@ -32,13 +36,13 @@ type Change = Int where -2 * area_limit <= it <= 2 * area_limit
 // every order. Without this, such a board would take hours.
 type Memory = Map<Outlook, Gain>
 
-fn outlook(game: Game, depth: Int) -> Outlook {
+fn holes_of(game: Game) -> Holes {
   var holes = [[u16(0); rows]; 2]
   for peg in game.pegs {
     holes[Int(peg.color)][peg.hole.y - 1] |= u16(1) << peg.hole.x
   }
 
-  Outlook { holes, turn: game.turn, depth }
+  holes
 }
 
 pub fn choose(game: Game, level: Level) -> Move {
@@ -47,18 +51,32 @@ pub fn choose(game: Game, level: Level) -> Move {
   claim terminates
   claim never panics except ["deep recursion"]
 
-  // The last two pegs are never pulled, so a shift and all the pulls now fit in the level's depth.
-  // From here on, every move is searched to the end of the game, passes and all.
-  is_endgame = game.pegs.size <= level.depth + 1
-  depth = if is_endgame { 2 * game.pegs.size } else { level.depth }
+  move = likeliest_move(game, level)
+  if is_sure(game, level) { surest_move(game, preferred: move) } else { move }
+}
+
+// The last two pegs are never pulled, so a shift and all the pulls now fit in the level's depth.
+// From here on, every move is searched to the end of the game, passes and all.
+fn is_endgame(game: Game, level: Level) -> Bool { game.pegs.size <= level.depth + 1 }
+
+// Whether the level can see every reply that its rival has.
+fn is_sure(game: Game, level: Level) -> Bool {
+  is_endgame(game, level) and game.player(game.turn.rival()).shifts == 0
+}
+
+// The move that looks best, if only pulls follow it.
+fn likeliest_move(game: Game, level: Level) -> Move {
+  proved require game.band.area() != 0
+  claim game.allows(result)
+
+  depth = if is_endgame(game, level) { 2 * game.pegs.size } else { level.depth }
   plain = best_of(game, plain_moves(game), depth)
   if not game.can_shift() { return plain.move }
-  shifts = if is_endgame { all_shifts(game) } else { promising_shifts(game, depth) }
+  shifts = if is_endgame(game, level) { all_shifts(game) } else { promising_shifts(game, depth) }
   shift = best_of(game, shifts, depth)
 
   // A shift that's sure to win the game, or to save it, is worth any price.
-  is_sure = is_endgame and game.player(game.turn.rival()).shifts == 0
-  if is_sure and shift.lead.sign() > plain.lead.sign() { return shift.move }
+  if is_sure(game, level) and shift.lead.sign() > plain.lead.sign() { return shift.move }
   if shift.lead > plain.lead + price_of_shift(game, level) { shift.move } else { plain.move }
 }
 
@@ -101,6 +119,7 @@ fn all_shifts(game: Game) -> List<Move> {
 // The pulls, or else the pass.
 fn plain_moves(game: Game) -> List<Move> {
   claim not result.is_empty() and every move in result { game.allows(move) }
+  claim every move in result { move is not :shift(_, _) }
 
   pulls: List<Move> = game.outer_pegs(game.turn).map(peg => Move.pull(peg.letter))
   if pulls.is_empty() { [:pass] } else { pulls }
@@ -136,7 +155,7 @@ fn search(game: Game, depth: Int, floor: Halves, ceiling: Halves, edit memory: M
   lead = game.lead(game.turn)
   if depth <= 0 or game.is_over() { return lead }
 
-  key = outlook(game, depth)
+  key = Outlook { holes: holes_of(game), turn: game.turn, depth }
   var gain = memory.get(key) else Gain {}
   if lead + gain.most <= floor { return floor }
   if lead + gain.least >= ceiling { return ceiling }

@@ -169,7 +169,10 @@ test "once its rival is out of shifts, hard gives up no sure win or draw in an e
     if not game.can_shift() { continue }
     game.play(:shift(game.inner_pegs()[0].letter, game.open_holes()[0]))
     result = sure_result(game)
-    expect -result_of_pulls(game.after(choose(game, :hard))) == result
+    next = game.after(choose(game, :hard))
+
+    // It passes that result up only for a better one, which a later shift can force.
+    if -result_of_pulls(next) != result { expect forced_result(next, game.turn, 1) > result }
     expect lead_when_played_out(game).sign() >= result
   }
 }
@@ -219,5 +222,37 @@ test "no level shifts a peg that's held" (
     if move is :shift(letter, _) { expect model.held_for(moves, hold, letter) == 0 }
     game.play(move)
     moves.push(move)
+  }
+}
+
+// Has the planner find the largest lead that it can force, and checks that against the model.
+fn check_best_lead(edit planner: Planner, game: Game, shifts: Int) {
+  var best = -game.starting_area
+  while planner.can_force(game, shifts, best + 1) { best += 1 }
+  expect model.can_force(game, planner.color, shifts, best)
+  expect not model.can_force(game, planner.color, shifts, best + 1)
+}
+
+test "one planner's memory never changes an answer, whatever the goal or the shifts" {
+  set_time_limit(120s)
+  hold = each(0..=4)
+  var rng = random.new(hold)
+  for _ in 0..8 {
+    game = endgame(edit rng, 7, hold)
+    var planner = Planner { color: game.turn }
+    for shifts in 0..=min(game.player(game.turn).shifts, 2) {
+      check_best_lead(edit planner, game, shifts)
+    }
+  }
+}
+
+test "a planner tells apart positions that differ only in a hold" {
+  var rng = random.new(each(0..10))
+  start = Game.new(deal.scatter(edit rng, 4), shifts: 2)
+  if not start.can_shift() { return }
+  move = rng.sample(all_shifts(start), 1)[0]
+  var planner = Planner { color: :red }
+  for hold in 0..=4 {
+    check_best_lead(edit planner, holding(start, hold).after(move), shifts: 1)
   }
 }

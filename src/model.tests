@@ -62,7 +62,10 @@ pub fn held_for(moves: [Move], hold: Int, letter: Char) -> Int {
 // Whether `color` can end at least `goal` ahead against every reply, if it spends no more than this
 // many shifts. It follows each line to the end of the game, and remembers nothing.
 pub fn can_force(game: Game, color: Color, shifts: Int, goal: Halves) -> Bool {
-  if game.is_over() { return game.player(color).score - game.player(color.rival()).score >= goal }
+  if game.is_over() {
+    return game.player(color).score - game.player(color.rival()).score >= goal
+  }
+
   is_mine = game.turn == color
   var moves: List<Move> = [Move.pass] + game.pegs.map(peg => Move.pull(peg.letter))
   if is_mine and shifts > 0 {
@@ -73,7 +76,9 @@ pub fn can_force(game: Game, color: Color, shifts: Int, goal: Halves) -> Bool {
 
   for move in moves {
     next = game.after(move) catch _ { continue }
-    if can_force(next, color, shifts - Int(move is :shift(_, _)), goal) == is_mine { return is_mine }
+    if can_force(next, color, shifts - Int(move is :shift(_, _)), goal) == is_mine {
+      return is_mine
+    }
   }
 
   not is_mine

@@ -1,0 +1,107 @@
+// Plans the computer's shifts to the end of the game, once its rival has none left.
+part of computer
+
+// Each one more would make the search many times longer.
+const planned_shifts = 2
+type Budget = Int where 0 <= it <= planned_shifts
+
+// The smallest final leads that draw, and that win.
+const goals: [Halves; 2] = [0, 1]
+
+// All that decides what can be forced from a position. A turn starts at most one hold, so no two
+// have the same number of turns left, and `held` has the number of each one's hole.
+data Prospect { holes: Holes, turn: Color, shifts: u8, held: [u8; max_hold] }
+
+// A search for what one color can force, against a rival who only pulls or passes.
+type Planner {
+  color: Color,
+  memory: Map<Prospect, Gain> = Map(),
+
+  // The pull that last worked for a player, with that many pegs left. Most shifts make little
+  // difference, so trying it first halves the time.
+  favorites: Map<(Color, Int), Move> = Map(),
+}
+
+// Returns `preferred`, unless another move can force a better result than that one can.
+fn surest_move(game: Game, preferred: Move) -> Move {
+  proved require game.band.area() != 0, game.allows(preferred)
+  claim game.allows(result)
+
+  shifts = min(game.player(game.turn).shifts, planned_shifts)
+  var best = preferred, planner = Planner { color: game.turn }
+  for goal in goals {
+    if planner.works(game, best, shifts, goal) { continue }
+    best = planner.move_that_works(game, shifts, goal) else break
+  }
+
+  best
+}
+
+// Whether the planner's color can end at least `goal` ahead, with no more than this many shifts.
+fn Planner.can_force(edit self, game: Game, shifts: Budget, goal: Halves) -> Bool {
+  proved require goal.abs() <= area_limit
+  decreases (game.most_turns_left(), 2)
+
+  // These settle a finished game too, since it has no area.
+  (needed, area) = (goal - game.lead(@color), game.band.area())
+  if needed <= -area { return true }
+  if needed > area { return false }
+
+  key = prospect(game, shifts)
+  var gain = @memory.get(key) else Gain {}
+  if needed <= gain.least { return true }
+  if needed > gain.most { return false }
+
+  is_forced = (@move_that_works(game, shifts, goal) is not none) == (game.turn == @color)
+  if is_forced { gain.least = needed } else { gain.most = needed - 1 }
+  @memory[key] = gain
+  is_forced
+}
+
+fn Planner.move_that_works(edit self, game: Game, shifts: Budget, goal: Halves) -> Move? {
+  proved require game.band.area() != 0, goal.abs() <= area_limit
+  claim if result is some(move) { game.allows(move) }
+  decreases (game.most_turns_left(), 1)
+
+  stage = (game.turn, game.pegs.size)
+  var moves = plain_moves(game)
+  if @favorites.get(stage) is some(favorite) and moves.find(favorite) is some(at) {
+    moves.swap(0, at)
+  }
+
+  for move in moves {
+    if @works(game, move, shifts, goal) {
+      @favorites[stage] = move
+      return move
+    }
+  }
+
+  if game.turn != @color or shifts == 0 or not game.can_shift() { return none }
+  for move in all_shifts(game) {
+    if @works(game, move, shifts, goal) { return move }
+  }
+
+  none
+}
+
+// Whether the move makes sure of the goal or, if it's the rival's, puts it out of reach.
+fn Planner.works(edit self, game: Game, move: Move, shifts: Budget, goal: Halves) -> Bool {
+  proved require game.band.area() != 0, game.allows(move), goal.abs() <= area_limit
+  proved require if move is :shift(_, _) { shifts > 0 }
+  decreases (game.most_turns_left(), 0)
+
+  left = if move is :shift(_, _) { shifts - 1 } else { shifts }
+  @can_force(after(game, move), left, goal) == (game.turn == @color)
+}
+
+fn prospect(game: Game, shifts: Budget) -> Prospect {
+  // A hold stops only shifts, so with none to make, it makes no difference.
+  var held = [u8(0); max_hold]
+  for peg in game.pegs {
+    if shifts > 0 and peg.held_for > 0 {
+      held[peg.held_for - 1] = u8(peg.hole.y * columns + peg.hole.x)
+    }
+  }
+
+  Prospect { holes: holes_of(game), turn: game.turn, shifts: u8(shifts), held }
+}
