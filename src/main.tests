@@ -1019,3 +1019,58 @@ test "hard goes on to win the games that it could have won" with scenarios {
     expect run.stdout.lines().last()?.cut(',').0 == "{winner} wins"
   })
 }
+
+const not_saved = "The game isn't saved: save FILE, or quit.\n"
+
+// Plays all but the last move, removes the save's folder, and then types these lines.
+fn end_without_folder(typed: Str) -> HostProcess {
+  write_file("start", hexagon_after(2))
+  write_file("letter", "Keep this.\n")
+  write_file("d/letter", "")
+  process = start_command("--load start --save d/x")
+  _ = reply_to(process, "b")
+  remove_file("d")
+  process.type_text(typed)
+  process.close_input()
+  expect process.wait_for_exit(1m) is not none and process.stderr() == ""
+  process
+}
+
+fn after_result(process: HostProcess) -> Text? {
+  copy process.stdout().cut_text("It's a draw, at 8 each.\n").1
+}
+
+test "if the last move's save fails, the game can be saved elsewhere" with scenarios {
+  with_tool(() => {
+    process = end_without_folder("o\nundo\n\nsave\nsave letter\nsave d/x\nSave  My Game\nsave b\n")
+    expect after_result(process)
+      == "Can't save to d/x.\n{not_saved.repeat(4)}"
+        + "letter already exists.\n{not_saved}Can't save to d/x.\n{not_saved}Saving to My Game.\n"
+    expect process.exit_code() == 0
+    expect read_file("My Game") == hexagon_after(4) and read_file("b") is none
+  })
+}
+
+test "leaving a finished game unsaved exits with 1, without another word" with scenarios {
+  with_tool(() => {
+    process = end_without_folder(each("o\n", "o\nquit\nsave b\n", "o\n QUIT \n"))
+    expect after_result(process) == "Can't save to d/x.\n{not_saved}"
+    expect process.exit_code() == 1 and read_file("b") is none
+  })
+}
+
+test "leaving an unfinished game exits with 1 just if its save is out of date" with scenarios {
+  (typed, code) = each(
+    ("undo\n", 1),
+    ("undo\nquit\n", 1),
+    ("undo\nsave letter\n", 1),
+    ("undo\nsave b\n", 0),
+    ("save d/x\n", 0),
+  )
+  with_tool(() => {
+    process = end_without_folder(typed)
+    expect process.exit_code() == code
+    expect process.stdout().ends_with(".\nThe game is left unfinished.\n")
+    expect not process.stdout().contains(not_saved)
+  })
+}
