@@ -457,12 +457,18 @@ test "a --save that's refused or fails stops the game from starting" with scenar
   })
 }
 
-// Types a line, and returns what's printed up to the next prompt.
+const not_saved = "The game isn't saved: save FILE, or quit.\n"
+
+// Types a line, and returns what's printed up to the next prompt, or the end of the run.
 fn reply_to(process: HostProcess, line: Str) -> Text {
   expect becomes_true(1m, () => process.stdout().contains(" to move: "))
   start = process.stdout().size
   process.type_text("{line}\n")
-  expect becomes_true(1m, () => process.stdout()[start..].contains(" to move: "))
+  expect becomes_true(1m, () => {
+    reply = copy process.stdout()[start..]
+    reply.contains(" to move: ") or reply.contains(not_saved) or process.exit_code() is not none
+  })
+
   process.stdout()[start..]
 }
 
@@ -898,6 +904,14 @@ type Desk {
   own: Map<Name, Text>,  // What the run last loaded or saved under each name.
   current: Name? = none,
   move_count: Int,
+  is_behind: Bool = false,  // The latest rewrite was refused, with no good save since.
+}
+
+fn Desk.is_over(self) -> Bool { @move_count == hexagon_moves.size }
+
+// What follows a reply: a finished game asks to be saved until it is.
+fn Desk.reminder(self) -> List<Text> {
+  if @is_over() and @is_behind { [copy not_saved.trim()] } else { [] }
 }
 
 // Returns what the run has to say if it's refused.
@@ -910,6 +924,7 @@ fn Desk.save(edit self, name: Name) -> Text? {
   @files[name] = hexagon_after(@move_count)
   @own[name] = hexagon_after(@move_count)
   @current = name
+  @is_behind = false
   none
 }
 
@@ -927,17 +942,23 @@ fn about_saving(reply: Str) -> List<Text> {
 
 fn Desk.play(edit self, process: HostProcess, line: Str, step: Int) {
   @move_count += step
-  refusal = if @current is some(name) { @save(name) } else { none }
-  expect about_saving(reply_to(process, line)).join("\n") == (refusal else "")
+  var said = List<Text>()
+  if copy @current is some(name) and @save(name) is some(refusal) {
+    said.push(refusal)
+    @is_behind = true
+  }
+
+  expect about_saving(reply_to(process, line)) == said + @reminder()
 }
 
 fn Desk.act(edit self, process: HostProcess, event: Event) {
   match event {
+    :move | :undo if @is_over() => expect reply_to(process, "undo") == not_saved
     :move => if @move_count < 3 { @play(process, hexagon_moves[@move_count].trim(), 1) }
     :undo => if @move_count > 0 { @play(process, "undo", -1) }
     :save(name) => {
       said = @save(name) else "Saving to {name.name}."
-      expect about_saving(reply_to(process, "save {name.name}")) == [said]
+      expect about_saving(reply_to(process, "save {name.name}")) == [said] + @reminder()
     }
     :remove(name) => {
       _ = @files.swap_remove(name)
@@ -947,11 +968,14 @@ fn Desk.act(edit self, process: HostProcess, event: Event) {
     :write_game(name, moves) => @write(name, hexagon_after(moves % 5))
     :add_blank_line(name) => @write(name, (@files.get(name) else "") + "\n")
   }
+
+  for name in Name.all { expect read_file(name.name) == @files.get(name) }
 }
 
-test "a save replaces only what this run last loaded or saved there" (
+test "a run replaces only what it last loaded or saved, and says if its save is behind" (
   looks_back: Bool,
   events: [Event; 12],
+  ending: [Event; 4]?,
 ) with scenarios {
   with_tool(() => {
     var desk = Desk { files: Map(), own: Map(), move_count: if looks_back { 1 } else { 2 } }
@@ -959,10 +983,19 @@ test "a save replaces only what this run last loaded or saved there" (
     if not looks_back { desk.own[:g] = hexagon_after(2) }
     process = start_command(if looks_back { "--load g --turn 2" } else { "--load g" })
     _ = reply_to(process, "moves")
-    for event in events {
-      desk.act(process, event)
-      for name in Name.all { expect read_file(name.name) == desk.files.get(name) }
+    for event in events { desk.act(process, event) }
+
+    if ending is some(last_events) {
+      for move in hexagon_moves[desk.move_count..] { desk.play(process, move.trim(), 1) }
+      for event in last_events {
+        if desk.is_behind { desk.act(process, event) }
+      }
     }
+
+    // The exit code says whether the file that follows the game has all of it.
+    process.close_input()
+    expect process.wait_for_exit(1m) == Int(desk.is_behind)
+    for name in Name.all { expect read_file(name.name) == desk.files.get(name) }
   })
 }
 
@@ -1019,8 +1052,6 @@ test "hard goes on to win the games that it could have won" with scenarios {
     expect run.stdout.lines().last()?.cut(',').0 == "{winner} wins"
   })
 }
-
-const not_saved = "The game isn't saved: save FILE, or quit.\n"
 
 // Plays all but the last move, removes the save's folder, and then types these lines.
 fn end_without_folder(typed: Str) -> HostProcess {
