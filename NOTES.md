@@ -36,7 +36,7 @@
 - Only a player with nothing to pull may pass, and may shift instead.
 - Pulling a peg along a straight stretch scores nothing, but is still a move. If it's your only outer peg, you can't pass.
 - The prompt offers a shift only if one is possible, so not when every inner peg is held. A player who can neither pull nor shift passes without being asked.
-- The game ends when the band encloses no area. The higher score wins, and equal scores draw. The program then exits, so `undo` can't take the last move back, though `--turn` can resume a saved game before it.
+- The game ends when the band encloses no area. The higher score wins, and equal scores draw. The program then exits, unless that move couldn't be saved. Either way `undo` can't take the last move back, though `--turn` can resume a saved game before it.
 - The same `--board` and `--pegs` always give the same scatter, in later versions too. The outer pegs are shared evenly, and Blue gets an odd one.
 - The deal skips scatters that the best pulls would make lopsided. It allows a gap of 2 points, and half a point more for each scatter that it has skipped. It ignores shifts, and with more than 9 pegs a side it checks only the first 10 turns, so those boards can be lopsided.
 - Outside rule 19, the computer considers its own shift on the current turn, and only pulls after that. It never foresees your shifts. `hint` gives the move of its hard level.
@@ -55,5 +55,6 @@
 - `--load` refuses the whole file at its first fault, even one after `--turn`. Pegs that enclose no area are reported at the line of the first move, if there is one.
 - `--turn N` drops move N and the later ones from the game. The file keeps them, even if N is its last move. Only once it's gone can the run save by its name.
 - A refusal at the start prints only on standard error, changes no file, and exits with 2.
-- Commands ignore case, apart from a file's name, and an empty line redraws the board. The end of the input acts as `quit`, which exits with 0.
+- Commands ignore case, apart from a file's name, and an empty line redraws the board. The end of the input acts as `quit`.
+- Only the rewrite after a move or an undo can make a run exit with 1 for being unsaved. A typed `save` that fails or is refused doesn't, even under the name that's being kept up to date.
 - Pegs are colored only on a terminal, and not if `NO_COLOR` is set.

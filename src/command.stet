@@ -23,6 +23,10 @@ pub fn parse(line: Str) -> Command {
   }
 }
 
+pub fn is_quit(line: Str) -> Bool {
+  (parse(line) catch _ { return false }) == :quit
+}
+
 // The FILE of `save FILE`. It isn't a Command, since a session can't write files.
 pub fn file_to_save(line: Str) -> Str? {
   trimmed = line.trim()

@@ -16,6 +16,8 @@ import ./wording
 // In play, "moves" lists the moves, and "save FILE" saves as --save does.
 // A save replaces a file only if it still holds just what this run last loaded
 // from it or saved to it, by that name, and never one that's loaded with --turn.
+// If the last move can't be saved, you're asked to save elsewhere. A run that
+// ends with its save out of date exits with 1.
 // A file has the lines "red human", "blue easy" and "shifts 2", then pegs such
 // as "peg A 5 9" (column, row), then moves such as "pull A". You may write one.
 // For holds, it has a line such as "hold 2" straight after the shifts.
@@ -77,23 +79,44 @@ fn file_text(session: Session) -> Text {
   game_file.encode(SavedGame { red: session.red, blue: session.blue, history: session.history })
 }
 
+// The end of the input acts as `quit`.
+fn typed_line(edit input: io.Reader) -> Text {
+  match input.read_line() {
+    some(bytes) => system.decode_file_name(bytes)  // A file's name needn't be UTF-8.
+    none => "quit"
+  }
+}
+
+// Obeys `save FILE`, and returns the reply.
+fn save_as(name: Str, session: Session, edit saver: Saver) -> Text {
+  saver.save_to(name, file_text(session)) catch e { return wording.save_error(e) }
+  "Saving to {name}."
+}
+
 // Plays a turn, or answers a typed line, and returns the lines to print.
 fn step(edit session: Session, edit saver: Saver, edit input: io.Reader) -> List<Text> {
   proved require session.history.game.band.area() != 0
 
   if session.play_unasked() is some(lines) { return lines }
   Console.print(session.prompt())
-  line = match input.read_line() {
-    some(bytes) => system.decode_file_name(bytes)  // A file's name needn't be UTF-8.
-    none => "quit"
-  }
-
+  line = typed_line(edit input)
   name = command.file_to_save(line) else return session.respond(line)
-  saver.save_to(name, file_text(session)) catch e { return [wording.save_error(e)] }
-  ["Saving to {name}."]
+  [save_as(name, session, edit saver)]
 }
 
-fn play(take session: Session, take saver: Saver) {
+// A finished game has no next move at which to try again, so this asks until it's saved.
+fn insist_on_save(session: Session, edit saver: Saver, edit input: io.Reader) {
+  while saver.is_behind {
+    Console.print("The game isn't saved: save FILE, or quit.")
+    line = typed_line(edit input)
+    if command.is_quit(line) { return }
+    if command.file_to_save(line) is some(name) {
+      Console.print(save_as(name, session, edit saver))
+    }
+  }
+}
+
+fn play(take session: Session, edit saver: Saver) {
   var input = io.stdin()
   while not session.is_finished() {
     move_count = session.history.moves.size
@@ -107,6 +130,8 @@ fn play(take session: Session, take saver: Saver) {
 
     print_lines(lines)
   }
+
+  if session.history.game.is_over() { insist_on_save(session, edit saver, edit input) }
 }
 
 type CannotStart { reason: Text }
@@ -172,7 +197,7 @@ fn main() -> u8 {
   }
 
   print_lines(opening)
-  play(session, saver) catch e { return io.report(1, "pull-a-peg: {e}") }
+  play(session, edit saver) catch e { return io.report(1, "pull-a-peg: {e}") }
 
-  0
+  if saver.is_behind { 1 } else { 0 }
 }

@@ -682,9 +682,7 @@ test "whatever fails, the file is a whole save, and no other file is harmed" wit
 
     expect read_file("a") is some(text) and saves.has(text)
     expect read_file("letter") == "Keep this.\n" and read_file("own") == own_board
-    if process.exit_code() == 0 and not process.stdout().contains("Can't save to a.") {
-      expect read_file("a") == saves[3]
-    }
+    if process.exit_code() == 0 { expect read_file("a") == saves[3] }
   })
 }
 

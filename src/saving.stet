@@ -8,9 +8,10 @@ pub type SaveError = already_exists(Text) | has_changed(Text) | cannot_write(Tex
 pub type Saver {
   // What this run last loaded from each file or saved to it, by the name as it was given.
   own: Map<Text, List<u8>> = Map(),
-  current: Text? = none,  // The file that follows the game.
+  current: Text? = none,                 // The file that follows the game.
+  pub readonly is_behind: Bool = false,  // The latest rewrite failed, with no good save since.
 }
-  claim if @current is some(name) { @own.has(name) }
+  claim if @current is some(name) { @own.has(name) } else { not @is_behind }
 
 pub fn Saver.new() -> Saver { Saver {} }
 
@@ -43,6 +44,7 @@ pub fn Saver.save_to(edit self, name: Str, text: Str) {
   claim before Snapshot.replace_if_unchanged(found, _, _, _) { (old self).may_replace(name, found) }
   claim never uses files except [files.read, Snapshot.replace_if_unchanged, io.save_new]
   claim @current == if succeeds { name } else { old @current }
+  claim @is_behind == (fails and old @is_behind)
   claim @owns(name, text.bytes, old self) or (fails and identical(self, old self))
 
   // A failed save changes nothing, unless it went to the run's own file and left its text there.
@@ -53,13 +55,17 @@ pub fn Saver.save_to(edit self, name: Str, text: Str) {
   if @own.has(name) { @replace_file(name, text) } else { create_file(name, text) }
   @own[name] = text.bytes
   @current = name
+  @is_behind = false
 }
 
 pub fn Saver.rewrite(edit self, text: Str) {
   claim never uses files except [Saver.save_to]
   claim before Saver.save_to(_, name, _) { old @current == name }
+  claim @is_behind == fails
 
-  if copy @current is some(name) { @save_to(name, text) }
+  name = copy @current else return
+  @is_behind = true
+  @save_to(name, text)
 }
 
 spec fn Saver.may_replace(self, name: Str, found: Snapshot) -> Bool {

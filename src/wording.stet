@@ -31,6 +31,7 @@ pub const help = """
 
   A save replaces a file only if it still holds just what this run last loaded
   from it or saved to it, by that name, and never one loaded with --turn.
+  If the last move can't be saved, you're asked to save elsewhere, or quit.
 
   Start with --save FILE to save from the first move, or --load FILE to resume.
   With --load, --turn N goes back to just before move N, --red and --blue
