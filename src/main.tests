@@ -1103,3 +1103,14 @@ test "leaving an unfinished game exits with 1 just if its save is out of date" w
     expect not process.stdout().contains(not_saved)
   })
 }
+
+test "a file that's cut to the first letter of its last line is refused" with scenarios {
+  with_tool(() => {
+    _ = run_command("--board 11 --blue human --save g", input: "h\nn\n")
+    whole = read_file("g") else panic("the game wasn't saved")
+    write_file("cut", whole[..whole.size - 6])
+    stderr =
+      "pull-a-peg: cut: line 23: The file may be cut short. " + "To pull that peg, end the line.\n"
+    expect run_command("--load cut") == CommandResult { exit_code: 2, stderr }
+  })
+}
