@@ -90,7 +90,7 @@ test "pegs that enclose no area are refused" {
   expect decode(text + "pull A\n") fails :bad_line(number, :no_area_to_play_in)
 }
 
-test "a game reads back exactly, after any move" (seed: Int, red: Seat, blue: Seat, hold: Hold) {
+fn random_history(seed: Int, hold: Hold) -> History {
   var rng = random.new(seed)
   crowded = walled(edit rng)
   pegs = crowded.pegs.sorted_by(peg => peg.letter)
@@ -99,8 +99,23 @@ test "a game reads back exactly, after any move" (seed: Int, red: Seat, blue: Se
     if not history.game.is_over() { history.play(random_move(edit rng, history.game)) }
   }
 
-  saved = SavedGame { red, blue, history }
+  history
+}
+
+test "a game reads back exactly, after any move" (seed: Int, red: Seat, blue: Seat, hold: Hold) {
+  saved = SavedGame { red, blue, history: random_history(seed, hold) }
   expect decode(encode(saved)) == saved
+}
+
+test "a save that's cut at any byte loads only moves that were made" {
+  seed = each(0..40)
+  history = random_history(seed, hold: seed % 5)
+  text = encode(SavedGame { red: :human, blue: :hard, history })
+  for size in 0..text.size {
+    moves = (decode(text[..size]) catch _ { continue }).history.moves
+    expect moves.map(it => it.move) == history.moves.first_items(moves.size).map(it => it.move)
+    expect moves.is_empty() or moves[0].before == history.position(0)
+  }
 }
 
 test "a damaged file is refused, or has a move for each of its last lines" (
