@@ -23,6 +23,7 @@
 17. With `--hold 0`, no peg is ever held, and games play and save as they did before there were holds.
 18. A save replaces only what this run itself last loaded or saved there, and never a file loaded with `--turn`.
 19. Once the rival has no shifts left, the computer and hints give up no win that up to two of their shifts can force, on any turns, and failing that no such draw. That holds from 11 pegs down for `hard` and `hint`, and from 5 down for `normal`.
+20. A save cut at any byte never loads a move that wasn't made.
 
 ## Other rules that a player would notice
 - The board has 12 columns and 9 rows of holes, and one point is the area of one square between them.
@@ -51,7 +52,7 @@
 - `save` needs a space or a tab after it. A comma is part of the file's name, and `~` isn't expanded.
 - A file's first three lines that aren't blank give `red`, `blue` and `shifts`, in that order. Every peg comes before the first move. Every pass has to be written, even one with no other choice.
 - A line such as `hold 2`, from 0 to 4, may come straight after `shifts`, and nowhere else. Without one, the hold is 0, and a save leaves out `hold 0`.
-- In a file, a tab counts as a space, and commas are allowed only in moves. A byte-order mark at the start is ignored, and the last line needs no newline.
+- In a file, a tab counts as a space, and commas are allowed only in moves. A byte-order mark at the start is ignored, and the last line needs no newline unless it's just `p` or `s`. Spaces or a carriage return around that letter make no difference.
 - `--load` refuses the whole file at its first fault, even one after `--turn`. Pegs that enclose no area are reported at the line of the first move, if there is one.
 - `--turn N` drops move N and the later ones from the game. The file keeps them, even if N is its last move. Only once it's gone can the run save by its name.
 - A refusal at the start prints only on standard error, changes no file, and exits with 2.

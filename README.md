@@ -92,6 +92,8 @@ You can write a file yourself, to set out your own board:
 
 The first three lines give the seats, and each side's starting shifts. A line such as `hold 2`, from 0 to 4, may come straight after them. Without it the hold is 0, and a save leaves it out if it's 0. The starting pegs follow in any order, with column and row. A to M are Red's, and n to z are Blue's. Any pegs that enclose some area will do, however uneven the colors. Then comes every move, passes included, as you'd type it. Case, extra spaces, blank lines and carriage returns are ignored. With all 26 pegs on the band, `hard` can take several seconds over a move.
 
+The last line needs no newline, unless it's just `p` or `s`. That's a bad line, since the file may be cut short in the middle of a word. A cut between lines can't be noticed: the file loads as an earlier turn, or as a board with fewer pegs.
+
 The program explains itself on standard error, changes no file and exits with 2 if:
 - the file has a bad line, a repeated letter or hole, an illegal move or a move after the end, even one that `--turn` would drop. It names the first such line.
 - the file can't be read, ends within its first three lines, or has pegs that enclose no area.
@@ -127,7 +129,7 @@ Only tested:
 - **The diagram's width, and its lists.** No line is wider than 79 characters, plain or in color. A prize and the report of a pull name each exposed peg once, and no other. Both are checked in every position of random games, with lists of up to 16 pegs.
 - **What's said about holds:** the panel's list, the turns that a refusal gives, and that any other reason comes first. The list is compared with a model that looks back through the moves.
 - **The options and the commands:** their spelling, their ranges, their messages, which seat plays each color and at what level, the level of `hint`, and color on a terminal. Reading the input and the loop around the turns aren't proved either.
-- **The file's text.** That a saved game loads as the one you left, holds included, is tested on random games, and by test/referee.py at every prompt. Sorting a file's lines into seats, hold, pegs and moves, `--turn`, the refusals, the text of `moves` and the width of `help` are tested on examples.
+- **The file's text.** That a saved game loads as the one you left, holds included, is tested on random games, and by test/referee.py at every prompt. Random saves are cut at every byte, and none may load a move that wasn't made. Sorting a file's lines into seats, hold, pegs and moves, `--turn`, the refusals, the text of `moves` and the width of `help` are tested on examples.
 - **When files are written, and what survives.** A rewrite follows each move and undo. Simulated kills, power cuts and disk failures leave a whole save and harm no other file. Of two runs that save to one name at once, just one gets it. Random moves, undos and saves, mixed with other people's changes to the files, are compared with a model, as are the prompt after an unsaved last move and the exit code.
 - **The deal:** that it ends, shares the pegs evenly, and checks the balance as NOTES.md says. That its pegs have different holes and letters is also checked at run time.
 - **How well the computer plays.** Its search, which remembers the positions that it has seen, is compared with a plain minimax, and its levels with each other. That it keeps a sure win or draw is tested on random endgames: against a plain search of two shifts on any turns, with every hold and up to 8 pegs, and against every legal move with up to 11.

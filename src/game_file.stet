@@ -14,6 +14,7 @@ pub type Fault =
   | not_a_hold
   | not_a_peg
   | not_a_move
+  | cut_short
   | off_the_board
   | repeated_letter(Char)
   | repeated_hole(Hole)
@@ -32,10 +33,16 @@ pub fn encode(saved: SavedGame) -> Text {
 }
 
 // A line that isn't blank, in small letters. Blank lines count toward its number.
-data Line { number: Int, text: Text }
+data Line { number: Int, text: Text, has_newline: Bool }
 
 fn Line.first_word_is(self, word: Str) -> Bool { @text.words().first() == word }
-fn Line.bad(self, fault: Fault) -> Unsound { :bad_line(@number, fault) }
+
+// A lone letter reads as a pull, but "peg", "pull", "pass" and "shift" begin with these two.
+fn Line.may_be_cut(self) -> Bool { not @has_newline and @text.trim() is "p" | "s" }
+
+fn Line.bad(self, fault: Fault) -> Unsound {
+  :bad_line(@number, if @may_be_cut() { :cut_short } else { fault })
+}
 
 // Fails with the first thing that's wrong, reading from the top.
 pub fn decode(text: Str) -> SavedGame {
@@ -63,10 +70,13 @@ pub fn decode(text: Str) -> SavedGame {
 
 fn filled_lines(text: Str) -> List<Line> {
   plain = text.trim_prefix("\u{feff}").replace("\r", "").lower_ascii()
+  newlines = plain.count("\n")
   var lines = List<Line>(), number = 0
   for line in plain.split('\n') {
     number += 1
-    if not line.is_blank() { lines.push(Line { number, text: line }) }
+    if not line.is_blank() {
+      lines.push(Line { number, text: line, has_newline: number <= newlines })
+    }
   }
 
   lines
@@ -113,6 +123,7 @@ fn read_peg(line: Line) -> Peg {
 }
 
 fn read_move(line: Line) -> Move {
+  if line.may_be_cut() { fail line.bad(:cut_short) }
   order = command.parse(line.text) catch e {
     fail line.bad(if e is :off_the_board { :off_the_board } else { :not_a_move })
   }

@@ -118,6 +118,21 @@ test "a save that's cut at any byte loads only moves that were made" {
   }
 }
 
+test "a last line of just p or s, with no newline, may be cut short wherever it comes" {
+  lines = (square_text + "pull C\n").lines()
+  count = each(0..=lines.size)
+  text = lines[..count].map(line => "{line}\n").join("") + each("p", "P", "s", "S", " p \r")
+  expect decode(text) fails :bad_line(count + 1, :cut_short)
+}
+
+expect decode(square_text + "pull n\np") fails :bad_line(11, :illegal(:rivals_peg('n')))
+
+test "a newline makes p or s a pull, and other last lines need none" {
+  text = square_text.replace("peg n", "peg s").replace("peg p 4 4", "peg p 5 3") + "pull C\n"
+  (line, letter) = each(("p\n", 'p'), ("S\r\n ", 's'), ("pull p", 'p'), ("o", 'o'))
+  expect decode(text + line).history.moves.last()?.move == :pull(letter)
+}
+
 test "a damaged file is refused, or has a move for each of its last lines" (
   position: u16,
   new_byte: u8?,

@@ -1109,8 +1109,8 @@ test "a file that's cut to the first letter of its last line is refused" with sc
     _ = run_command("--board 11 --blue human --save g", input: "h\nn\n")
     whole = read_file("g") else panic("the game wasn't saved")
     write_file("cut", whole[..whole.size - 6])
-    stderr =
-      "pull-a-peg: cut: line 23: The file may be cut short. " + "To pull that peg, end the line.\n"
+    stderr = "pull-a-peg: cut: line 23: "
+      + "The last line stops after one letter, so the file may be cut short.\n"
     expect run_command("--load cut") == CommandResult { exit_code: 2, stderr }
   })
 }

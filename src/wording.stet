@@ -137,6 +137,7 @@ fn fault(reason: Fault) -> Text {
     :not_a_hold => "Expected \"hold\", and then a number from 0 to {max_hold}."
     :not_a_peg => "Expected a letter, a column and a row, as in \"peg A 5 9\"."
     :not_a_move => "Expected a move, as in \"pull A\", or a peg before the first move."
+    :cut_short => "The last line stops after one letter, so the file may be cut short."
     :off_the_board => mistake(:off_the_board)
     :repeated_letter(letter) => "There's already a peg {letter}."
     :repeated_hole(hole) => "There's already a peg at {place(hole)}."
