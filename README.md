@@ -132,4 +132,4 @@ Only tested:
 - **The file's text.** That a saved game loads as the one you left, holds included, is tested on random games, and by test/referee.py at every prompt. Random saves are cut at every byte, and none may load a move that wasn't made. Sorting a file's lines into seats, hold, pegs and moves, `--turn`, the refusals, the text of `moves` and the width of `help` are tested on examples.
 - **When files are written, and what survives.** A rewrite follows each move and undo. Simulated kills, power cuts and disk failures leave a whole save and harm no other file. Of two runs that save to one name at once, just one gets it. Random moves, undos and saves, mixed with other people's changes to the files, are compared with a model, as are the prompt after an unsaved last move and the exit code.
 - **The deal:** that it ends, shares the pegs evenly, and checks the balance as NOTES.md says. That its pegs have different holes and letters is also checked at run time.
-- **How well the computer plays.** Its search, which remembers the positions that it has seen, is compared with a plain minimax, and its levels with each other. That it keeps a sure win or draw is tested on random endgames: against a plain search of two shifts on any turns, with every hold and up to 8 pegs, and against every legal move with up to 11.
+- **How well the computer plays.** Its search, which remembers the positions that it has seen, is compared with a plain minimax, and its levels with each other. That it keeps a sure win or draw is tested on random endgames: against a plain search of two shifts on any turns, with every hold and up to 8 pegs, and against every legal move with up to 11. The five seconds are tested on the slowest endgame that a search for one turned up, which takes about one.
