@@ -47,7 +47,7 @@
 - `moves` lists the moves that stand, each numbered, with its report and the scores after it.
 - `save FILE` and `--save FILE` write the game at once, and again after every move and undo. A refused move, or an `undo` with nothing to take back, writes nothing.
 - A save never replaces a file unless this run loaded or saved it by that very name, so `./game` isn't `game`. A folder or a broken link counts as an existing file. After a refused or failed `save`, any earlier saving goes on.
-- A file has changed if any byte is different, even a space, or if a folder has taken its place. Once it holds the old bytes again, saving goes on. One that can't be read gives `Can't save to g.`
+- A file has changed if any byte is different, even a space, or if a folder or a pipe has taken its place. Once it holds the old bytes again, saving goes on. One that can't be read gives `Can't save to g.`
 - If a save reports a failure, but its text is then found in the file, that text counts as this run's.
 - `save` needs a space or a tab after it. A comma is part of the file's name, and `~` isn't expanded.
 - A file's first three lines that aren't blank give `red`, `blue` and `shifts`, in that order. Every peg comes before the first move. Every pass has to be written, even one with no other choice.

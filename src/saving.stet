@@ -75,7 +75,7 @@ spec fn Saver.may_replace(self, name: Str, found: Snapshot) -> Bool {
 fn Saver.replace_file(edit self, name: Str, text: Str) {
   require @own.has(name)
 
-  found = file_changes.snapshot(path_of(name), max_bytes: @own[name].size) catch e {
+  found = snapshot(path_of(name), max_bytes: @own[name].size) catch e {
     fail replace_error(name, e)
   }
 
@@ -87,9 +87,15 @@ fn Saver.replace_file(edit self, name: Str, text: Str) {
   }
 }
 
+// Reads only a plain file, since a named pipe would keep the game waiting.
+fn snapshot(path: Path, max_bytes: Int) -> Snapshot {
+  if io.stat(path) is some(stat) and stat.kind != :file { fail io.error(path, :not_file) }
+  file_changes.snapshot(path, max_bytes)
+}
+
 fn replace_error(name: Str, error: io.Error) -> SaveError {
   match error.reason {
-    :changed | :too_large | :is_folder | :not_file => :has_changed(name)
+    :changed | :too_large | :not_file => :has_changed(name)
     else => :cannot_write(name)
   }
 }
