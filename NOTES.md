@@ -1,8 +1,5 @@
 # Notes
 
-## Open question
-- **Should a hold stop a pull too?** The band can snap onto a peg that's still held. The ticket for holds says that such a peg "stays in its hole", and that a move that would disturb it is refused. But rule 2 lets me pull any peg of mine that the band touches, and the ticket doesn't change that rule. So for now a hold stops only shifts. To stop pulls too, rule 2 would need an exception, and a player whose outer pegs are all held would need to be allowed to pass.
-
 ## Rules that must always hold
 1. The band is the convex hull of the pegs that remain.
 2. I can pull any peg of mine that the band touches, even along a straight stretch, and no other peg.
@@ -31,7 +28,7 @@
 - Each side has 2 shifts unless `--shifts` says otherwise, from 0 to 5. Any other value is refused with a message that gives the range, and exit code 2.
 - A peg that's shifted is held for the next N turns, counting both players' turns and passes. `--hold` sets N, from 0 to 4, and it's 0 by default. Other values are refused, as for `--shifts`, and so is `--hold` with `--load`.
 - A shift of a held peg, or a `peek` at one, is refused with `Peg F is held for 2 turns.` (or `1 turn`), counting the turn now being played. Any other reason for refusing it comes first.
-- A held peg that the band snaps onto is still listed as held, but its owner can pull it, and the hold goes with it.
+- A hold stops only shifts. A held peg that the band snaps onto is still listed as held, but its owner can pull it, and the hold goes with it.
 - While the game lasts and any peg is held, the panel ends with a blank line, and then a line such as `F is held for 2 turns` for each, in alphabetical order.
 - A prize line lists five exposed pegs at most. The rest follow in order, five to a line, under the first peg of the list. The later lines of the panel move down, and the board doesn't. The report of a pull stays on one line, however long.
 - Only a player with nothing to pull may pass, and may shift instead.

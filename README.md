@@ -70,7 +70,7 @@ A hold doesn't stop a pull. If the band snaps onto a held peg, its owner can pul
 
 A save replaces a file only if it still holds exactly what this run last loaded from it or saved to it. Otherwise you get `g has changed, and wasn't saved over.`, play goes on, and the next move or undo checks again. A file that's gone is written anew. Runs of this game on one machine take turns to save, so they can't overwrite each other. But if another program changes the file in the instant between the last check and the replacement, its change is lost.
 
-If the last move's save fails or is refused, the game asks `The game isn't saved: save FILE, or quit.` until a `save` works, you quit or the input ends. A run exits with 1, finished or not, if its latest rewrite failed or was refused with no good save since. Otherwise it exits with 0.
+If the last move's save fails or is refused, the game asks `The game isn't saved: save FILE, or quit.` until a `save` works, you quit or the input ends. A run exits with 1, finished or not, if its latest rewrite failed or was refused with no good save since.
 
 `--load FILE` lists the moves, draws the board and plays on, or gives the result of a finished game. Loading alone saves nothing.
 
@@ -128,7 +128,7 @@ Only tested:
 - **The diagram.** The marks of the band, the dots and the shading are compared with a slow model of the hull. test/referee.py plays the built program, and checks the pegs, holds, dots, prizes, scores, shifts, turns and prompts with rules and geometry of its own.
 - **The diagram's width, and its lists.** No line is wider than 79 characters, plain or in color. A prize and the report of a pull name each exposed peg once, and no other. Both are checked in every position of random games, with lists of up to 16 pegs.
 - **What's said about holds:** the panel's list, the turns that a refusal gives, and that any other reason comes first. The list is compared with a model that looks back through the moves.
-- **The options and the commands:** their spelling, their ranges, their messages, which seat plays each color and at what level, the level of `hint`, and color on a terminal. Reading the input and the loop around the turns aren't proved either.
+- **The options and the commands:** their spelling, their ranges, their messages, which seat plays each color and at what level, the level of `hint`, and color on a terminal. Reading the input, the loop around the turns, the prompt to save a finished game and the exit code aren't proved either.
 - **The file's text.** That a saved game loads as the one you left, holds included, is tested on random games, and by test/referee.py at every prompt. Random saves are cut at every byte, and none may load a move that wasn't made. Sorting a file's lines into seats, hold, pegs and moves, `--turn`, the refusals, the text of `moves` and the width of `help` are tested on examples.
 - **When files are written, and what survives.** A rewrite follows each move and undo. Simulated kills, power cuts and disk failures leave a whole save and harm no other file. Of two runs that save to one name at once, just one gets it. Random moves, undos and saves, mixed with other people's changes to the files, are compared with a model, as are the prompt after an unsaved last move and the exit code.
 - **The deal:** that it ends, shares the pegs evenly, and checks the balance as NOTES.md says. That its pegs have different holes and letters is also checked at run time.
