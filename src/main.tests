@@ -13,6 +13,14 @@ import ./wording
 fn with_tool(scene: fn()) { scenarios.run(main, autostart: false, scene) }
 fn remove_file(path: Path) { main_host().run_function(() => io.remove_tree(path)) }
 
+const transcripts = embed "../test/transcripts/"
+
+// All that a run is expected to print.
+fn transcript(name: Str) -> Text {
+  (_, bytes) = transcripts.first_where(file => file.0 == "{name}.txt") else panic("no transcript")
+  bytes.utf8_lossy()
+}
+
 test "quitting, or the end of the input, leaves the game" with scenarios {
   with_tool(() => {
     run = run_command("--board 7", input: each("quit\nhelp\n", ""))
@@ -82,30 +90,7 @@ test "two computers play to the end without any input" with scenarios {
 // A board's number has to keep its meaning, since people note it down for a rematch.
 test "board 11 is the one in the README" with scenarios {
   with_tool(() => {
-    expect run_command("--board 11").stdout == """
-      Pull a Peg, board 11. Type "help" for the rules.
-      9         [n]-----[A]-____                          In the band: 57 of 57
-            _-''                '''''-----____
-      8 [o]' .   .   .   .   .   .   .   .   .'''.'-[p]   Red: 0  (2 shifts left)
-         |                                           |      A    1
-      7 [q]  .   .   .   .   r   .   .   .   s   .   |      C    2
-          \\                                          |      H    6  exposes F
-      6    \\ .   .   .   B   .   .   t   .   .   u  [C]     I  4.5  exposes G v
-             \\                                      /
-      5       \\  .   .   .   .   .   .   .   D   ./       Blue: 0  (2 shifts left)
-               \\                                 /          n    1
-      4         \\.   .   E   .   .   .   F   .  /           o    1
-                 \\                            /             p  6.5  exposes s
-      3            \\ v   .   G   .   .  _.__[H]             q  1.5
-                    \\       ____----''''
-      2             [I]-''''
-
-      1
-         1   2   3   4   5   6   7   8   9  10  11  12
-      Red to move: pull A C H I, or shift.
-      The game is left unfinished.
-
-      """
+    expect run_command("--board 11").stdout == transcript("board_11")
   })
 }
 
@@ -128,7 +113,7 @@ test "a random board's number deals that board again" with scenarios {
 }
 
 // What each move of a whole game would be reported as, and the lines that Red would type.
-fn transcript(take game: Game, red: Level, blue: Level) -> (List<Text>, Text) {
+fn played_out(take game: Game, red: Level, blue: Level) -> (List<Text>, Text) {
   var reports = List<Text>(), typed = ""
   while not game.is_over() {
     move = computer.choose(game, if game.turn == :red { red } else { blue })
@@ -153,15 +138,15 @@ test "each color is played at the level that was asked for" with scenarios {
   (red, blue) = (each(Level.all), each(Level.all))
   with_tool(() => {
     printed = run_command("--board 5 --pegs 5 --red {red.name} --blue {blue.name}").stdout
-    expect reports_in(printed) == transcript(deal(5, 5, shifts: 2), red, blue).0
+    expect reports_in(printed) == played_out(deal(5, 5, shifts: 2), red, blue).0
   })
 }
 
 test "by default, a person plays Red against the normal level" with scenarios {
   with_tool(() => {
     game = deal(5, 5, shifts: 2)
-    (reports, typed) = transcript(game, :easy, :normal)
-    expect [Level.easy, :hard].all(other => transcript(game, :easy, other).0 != reports)
+    (reports, typed) = played_out(game, :easy, :normal)
+    expect [Level.easy, :hard].all(other => played_out(game, :easy, other).0 != reports)
     expect reports_in(run_command("--board 5 --pegs 5", input: typed).stdout) == reports
   })
 }
@@ -180,72 +165,7 @@ test "a sixth exposed peg goes on the next line, and stays in the report" with s
   with_tool(() => {
     run = run_command("--board 12 --blue human", input: "pull A\npull n\n")
     expect run.exit_code == 0
-    expect run.stdout == """
-      Pull a Peg, board 12. Type "help" for the rules.
-      9     [A]--______                                   In the band: 62.5 of 62.5
-            /          '''''''-------______
-      8    / .   .   .   .   .   .   .   . ''.'''.--[n]   Red: 0  (2 shifts left)
-          /                                          |      A 10.5
-      7 [o]  p   q   .   B   C   .   .   .   .   .   |      D    3
-         |                                           |      I  6.5  exposes G H u
-      6  |   .   .   .   .   .   .   .   r   .   .   |
-         |                                           |    Blue: 0  (2 shifts left)
-      5 [D]  .   .   .   .   .   .   E   s   .   .   |      n   19  exposes F r
-           \\                                         |      o    1
-      4      \\   .   .   .   .   .   t   .   .   F   |      v    3  exposes H
-               \\                                     |
-      3          \\   .   G   u   .   .   .   .___H_-[v]
-                   \\          _____-----''''''
-      2             [I]-''''''
-
-      1
-         1   2   3   4   5   6   7   8   9  10  11  12
-      Red to move: pull A D I, or shift.
-
-      Red pulls A for 10.5.
-      9                                                   In the band: 52 of 62.5
-             ::::::::::::::::::::
-      8     :::::::::::::::::::::::::::::::_______--[n]   Red: 10.5  (2 shifts left)
-           ::::::::::_______-------''''''''          |      D    3
-      7 [o]--p'''q'''.   B   C   .   .   .   .   .   |      I  6.5  exposes G H u
-         |                                           |
-      6  |   .   .   .   .   .   .   .   r   .   .   |    Blue: 0  (2 shifts left)
-         |                                           |      n 14.5  exposes B C F p q
-      5 [D]  .   .   .   .   .   .   E   s   .   .   |                      r
-           \\                                         |      o  1.5  exposes p
-      4      \\   .   .   .   .   .   t   .   .   F   |      v    3  exposes H
-               \\                                     |
-      3          \\   .   G   u   .   .   .   .___H_-[v]
-                   \\          _____-----''''''
-      2             [I]-''''''
-
-      1
-         1   2   3   4   5   6   7   8   9  10  11  12
-      Blue to move: pull n o v, or shift.
-
-      Blue pulls n for 14.5, and the band snaps onto B C F p q r.
-      9                                                   In the band: 37.5 of 62.5
-
-      8                                                   Red: 10.5  (2 shifts left)
-                                :::::::::::::::::::::       B    0
-      7 [o]-[p]-[q]-----[B]-[C]_:::::::::::::::::::::       C  0.5
-         |                      ''--__:::::::::::::::       D    3
-      6  |   .   .   .   .   .   .   .''[r]::::::::::       F    0
-         |                                 \\:::::::::       I  6.5  exposes G H u
-      5 [D]  .   .   .   .   .   .   E   s   \\:::::::
-           \\                                   \\:::::     Blue: 14.5  (2 shifts left)
-      4      \\   .   .   .   .   .   t   .   .  [F]::       o    1
-               \\                                   \\:       p    0
-      3          \\   .   G   u   .   .   .   .___H_-[v]     q    0
-                   \\          _____-----''''''              r    2
-      2             [I]-''''''                              v    1  exposes H
-
-      1
-         1   2   3   4   5   6   7   8   9  10  11  12
-      Red to move: pull B C D F I, or shift.
-      The game is left unfinished.
-
-      """
+    expect run.stdout == transcript("six_exposed")
   })
 }
 
@@ -253,30 +173,7 @@ test "a list of exactly five leaves no empty line" with scenarios {
   with_tool(() => {
     run = run_command("--board 24 --pegs 13 --blue human")
     expect run.exit_code == 0
-    expect run.stdout == """
-      Pull a Peg, board 24. Type "help" for the rules.
-      9     [A]-______                                    In the band: 74.5 of 74.5
-             |        ''''''------______
-      8     |.   .   B   C   .   D   .  '.'''n--[o]       Red: 0  (2 shifts left)
-            |                                     \\         A  9.5  exposes B C D G n
-      7     |.   .   .   .   .   .   .   .   .   E\\         L  1.5
-            |                                      \\        M    0
-      6    | .   F   .   .   .   p   .   .   q   .  \\
-           |                                        \\     Blue: 0  (2 shifts left)
-      5    | G   .   r   s   .   .   t   u   .   .  [v]     o  1.5  exposes E n
-          |                                          |      v    2
-      4   |  w   H   .   .   .   .   .   .   .   x   |      y    9  exposes G w
-          |                                          |      z    4
-      3   |  .   .   .   .   .   .   I   .   .   .   |
-         |                                           |
-      2 [y]__._  .   .   .   .   J   K   .   .   .   |
-               ''''----____                          |
-      1                    ''''-[L]---------[M]-----[z]
-         1   2   3   4   5   6   7   8   9  10  11  12
-      Red to move: pull A L M, or shift.
-      The game is left unfinished.
-
-      """
+    expect run.stdout == transcript("five_exposed")
   })
 }
 
@@ -284,30 +181,7 @@ test "the last prize's list runs on too" with scenarios {
   with_tool(() => {
     run = run_command("--board 335 --pegs 13 --blue human")
     expect run.exit_code == 0
-    expect run.stdout == """
-      Pull a Peg, board 335. Type "help" for the rules.
-      9                                ____-[A]           In the band: 57 of 57
-                         ____-----'''''      |
-      8         [B]-'.'''C   D   .   n   o   .|           Red: 0  (2 shifts left)
-                 |                            |             A    6  exposes C D n o
-      7         |.   .   .   .   .   E   F   . |            B    7  exposes C r
-                |                              |
-      6         |.   .   .   G   .   .   p   . |          Blue: 0  (2 shifts left)
-                |                               |           t    1
-      5        | .   .   .   .   H   .   q   .  |           y  1.5  exposes x
-               |                                 |          z    7  exposes K L M r w
-      4        | r   .   s   .   I   .   .   .  [t]                         x
-              |                                  |
-      3       |  .   u   v   .   .   .   .   J   |
-              |                                  |
-      2       |  w   K   .   .   L   M   .___x_-[y]
-             |         ______------''''''
-      1     [z]--''''''
-         1   2   3   4   5   6   7   8   9  10  11  12
-      Red to move: pull A B, or shift.
-      The game is left unfinished.
-
-      """
+    expect run.stdout == transcript("last_prize_runs_on")
   })
 }
 
@@ -317,49 +191,7 @@ test "shifts lengthen a list to ten and eleven, in a peek too" with scenarios {
   with_tool(() => {
     run = run_command("--board 335 --pegs 13 --shifts 5 --blue human", input: typed)
     expect run.exit_code == 0
-    expect run.stdout.contains("""
-      Blue shifts G to (3, 3).
-      9                                ____-[A]           In the band: 57 of 57
-                         ____-----'''''      |
-      8         [B]-'.'''C   D   .   n   o   .|           Red: 0  (3 shifts left)
-                 |                            |             A    6  exposes C D n o
-      7         |.   .   .   .   .   E   F   . |            B    7  exposes C r
-                |                              |
-      6         |.   .   .   .   .   .   p   . |          Blue: 0  (3 shifts left)
-                |                               |           t    1
-      5        | .   .   .   .   H   .   q   .  |           y  1.5  exposes x
-               |                                 |          z    7  exposes G K L M r
-      4        | r   .   .   .   I   .   .   .  [t]                         s u v w x
-              |                                  |
-      3       |  G   .   .   .   .   .   .   J   |
-              |                                  |
-      2       |  w   K   u   v   L   M   s___x_-[y]
-             |         ______------''''''
-      1     [z]--''''''
-         1   2   3   4   5   6   7   8   9  10  11  12
-      Red to move: pull A B, or shift.
-
-      If you shift H 3 5:
-      9                                ____-[A]           In the band: 57 of 57
-                         ____-----'''''      |
-      8         [B]-'.'''C   D   .   n   o   .|           Red: 0  (2 shifts left)
-                 |                            |             A    6  exposes C D n o
-      7         |.   .   .   .   .   E   F   . |            B  5.5  exposes C H
-                |                              |
-      6         |.   .   .   .   .   .   p   . |          Blue: 0  (3 shifts left)
-                |                               |           t    1
-      5        | H   .   .   .   .   .   q   .  |           y  1.5  exposes x
-               |                                 |          z    7  exposes G H K L M
-      4        | r   .   .   .   I   .   .   .  [t]                         r s u v w
-              |                                  |                          x
-      3       |  G   .   .   .   .   .   .   J   |
-              |                                  |
-      2       |  w   K   u   v   L   M   s___x_-[y]
-             |         ______------''''''
-      1     [z]--''''''
-         1   2   3   4   5   6   7   8   9  10  11  12
-      That was only a peek.
-      """)
+    expect run.stdout == transcript("eleven_exposed")
     expect run.stdout.contains(
       "\nBlue pulls z for 7, and the band snaps onto G H K L M r s u v w x.\n"
     )
@@ -391,17 +223,12 @@ const board_11 = """
 
   """
 
-const saved_transcript: [u8] = embed "../test/transcripts/saved.txt"
-const resumed_transcript: [u8] = embed "../test/transcripts/resumed.txt"
-const own_board_transcript: [u8] = embed "../test/transcripts/own_board.txt"
-const finished_transcript: [u8] = embed "../test/transcripts/finished.txt"
-const retried_transcript: [u8] = embed "../test/transcripts/retried.txt"
 const typed_with_save = "moves\nh\nSAVE  My Game.txt \nshift D 4 5\npull A\nundo\nmoves\nquit\n"
 
 test "a saved file has the seats, the starting pegs and the moves that stand" with scenarios {
   with_tool(() => {
     run = run_command("--board 11 --blue easy", input: typed_with_save)
-    expect run == CommandResult { stdout: saved_transcript.utf8_lossy() }
+    expect run == CommandResult { stdout: transcript("saved") }
     expect read_file("My Game.txt")
       == board_11.replace("blue human", "blue easy") + "pull H\npull p\nshift D 4 5\npull q\n"
   })
@@ -498,7 +325,7 @@ test "a loaded game plays on, and undo reaches back into it" with scenarios {
   with_tool(() => {
     _ = run_command("--board 11 --blue easy", input: typed_with_save)
     run = run_command("--load 'My Game.txt' --save 'My Game.txt'", input: "undo\npull F\nmoves\n")
-    expect run == CommandResult { stdout: resumed_transcript.utf8_lossy() }
+    expect run == CommandResult { stdout: transcript("resumed") }
     expect read_file("My Game.txt")
       == board_11.replace("blue human", "blue easy") + "pull H\npull p\npull F\npull q\n"
   })
@@ -529,7 +356,7 @@ test "a board that's written by hand is played to its end, and saved tidily" wit
     write_file("own.txt", own)
     write_file("letter.txt", "Keep this.\n")
     expect run_command("--load own.txt --save played.txt", input: typed)
-      == CommandResult { stdout: own_board_transcript.utf8_lossy() }
+      == CommandResult { stdout: transcript("own_board") }
     expect read_file("played.txt") == own_board + own_moves
     expect read_file("own.txt") == own and read_file("letter.txt") == "Keep this.\n"
   })
@@ -539,7 +366,7 @@ test "a finished game is shown with its result" with scenarios {
   with_tool(() => {
     write_file("played.txt", own_board + own_moves)
     expect run_command("--load played.txt", input: each("", "undo\n"))
-      == CommandResult { stdout: finished_transcript.utf8_lossy() }
+      == CommandResult { stdout: transcript("finished") }
   })
 }
 
@@ -610,7 +437,7 @@ test "--turn resumes before a move, and undo skips the computer's loaded moves" 
   with_tool(() => {
     write_file("played.txt", own_board + own_moves)
     expect run_command("--load played.txt --turn 5 --red easy", input: "undo\nundo\nmoves\n")
-      == CommandResult { stdout: retried_transcript.utf8_lossy() }
+      == CommandResult { stdout: transcript("retried") }
     expect read_file("played.txt") == own_board + own_moves
   })
 }
@@ -693,9 +520,6 @@ test "a save at the start happens completely or not at all" with scenarios {
   })
 }
 
-const held_own_board_transcript: [u8] = embed "../test/transcripts/held_own_board.txt"
-const shifted_back_transcript: [u8] = embed "../test/transcripts/shifted_back.txt"
-
 // Blue has nothing to pull, and n is the only inner peg.
 fn fenced_in(hold_line: Str) -> Text {
   "red human\nblue human\nshifts 2\n{hold_line}"
@@ -706,7 +530,7 @@ test "a file's hold applies in play, and can force a pass" with scenarios {
   with_tool(() => {
     write_file("own", fenced_in("HOLD  2\n"))
     expect run_command("--load own", input: "shift n 7 5\nE\nquit\n")
-      == CommandResult { stdout: held_own_board_transcript.utf8_lossy() }
+      == CommandResult { stdout: transcript("held_own_board") }
   })
 }
 
@@ -715,7 +539,7 @@ test "a file may shift a peg straight back, unless it has a hold" with scenarios
   with_tool(() => {
     write_file("back", fenced_in(each("", "hold 0\n")) + moves)
     expect run_command("--load back", input: "quit\n")
-      == CommandResult { stdout: shifted_back_transcript.utf8_lossy() }
+      == CommandResult { stdout: transcript("shifted_back") }
 
     write_file("back", fenced_in("hold 1\n") + moves)
     stderr = "pull-a-peg: back: line 12: Peg n is held for 1 turn.\n"
@@ -733,16 +557,12 @@ test "--turn gives back the holds of that turn, and the save keeps its hold" wit
   })
 }
 
-const held_transcript: [u8] = embed "../test/transcripts/held.txt"
-const held_saved_transcript: [u8] = embed "../test/transcripts/held_saved.txt"
-const held_resumed_transcript: [u8] = embed "../test/transcripts/held_resumed.txt"
-
 test "--hold keeps a shifted peg from being shifted for that many turns" with scenarios {
   typed = "shift F 9 5\nshift F 8 4\npeek shift F 8 4\nshift F 10 5\npull F\nn\n"
     + "shift F 8 4\nA\nshift F 8 4\nquit\n"
   with_tool(() => {
     expect run_command("--board 11 --blue human --hold 2", input: typed)
-      == CommandResult { stdout: held_transcript.utf8_lossy() }
+      == CommandResult { stdout: transcript("held") }
   })
 }
 
@@ -750,11 +570,11 @@ test "holds come back after an undo, and after saving and loading" with scenario
   typed = "shift r 7 5\nshift F 7 6\nA\nundo\npeek shift t 8 5\nquit\n"
   with_tool(() => {
     expect run_command("--board 11 --blue human --hold 4 --save game", input: typed)
-      == CommandResult { stdout: held_saved_transcript.utf8_lossy() }
+      == CommandResult { stdout: transcript("held_saved") }
     expect read_file("game")
       == board_11.replace("shifts 2\n", "shifts 2\nhold 4\n") + "shift r 7 5\nshift F 7 6\n"
     expect run_command("--load game", input: "shift r 6 7\nundo\nquit\n")
-      == CommandResult { stdout: held_resumed_transcript.utf8_lossy() }
+      == CommandResult { stdout: transcript("held_resumed") }
   })
 }
 
