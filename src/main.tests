@@ -8,18 +8,11 @@ import ./command
 import ./computer { Level }
 import ./diagram
 import ./game { Game }
-import ./wording
-
-fn with_tool(scene: fn()) { scenarios.run(main, autostart: false, scene) }
-fn remove_file(path: Path) { main_host().run_function(() => io.remove_tree(path)) }
-
-const transcripts = embed "../test/transcripts/"
-
-// All that a run is expected to print.
-fn transcript(name: Str) -> Text {
-  (_, bytes) = transcripts.first_where(file => file.0 == "{name}.txt") else panic("no transcript")
-  bytes.utf8_lossy()
+import ./runs/games { board_11, hexagon_after, hexagon_moves, own_board, own_moves }
+import ./runs/tool {
+  about_saving, not_saved, remove_file, reply_to, reports_in, transcript, with_tool,
 }
+import ./wording
 
 test "quitting, or the end of the input, leaves the game" with scenarios {
   with_tool(() => {
@@ -125,14 +118,6 @@ fn played_out(take game: Game, red: Level, blue: Level) -> (List<Text>, Text) {
   (reports + [wording.outcome(game)], typed)
 }
 
-fn is_report(line: Str) -> Bool {
-  ["Red ", "Blue ", "It's "].any(start => line.starts_with(start)) and not line.contains("to move")
-}
-
-fn reports_in(printed: Str) -> List<Text> {
-  printed.lines().filter(is_report).map(line => copy line)
-}
-
 // On this board, each pairing of levels gives a different game.
 test "each color is played at the level that was asked for" with scenarios {
   (red, blue) = (each(Level.all), each(Level.all))
@@ -198,31 +183,6 @@ test "shifts lengthen a list to ten and eleven, in a peek too" with scenarios {
   })
 }
 
-const board_11 = """
-  red human
-  blue human
-  shifts 2
-  peg A 5 9
-  peg B 5 6
-  peg C 12 6
-  peg D 10 5
-  peg E 5 4
-  peg F 9 4
-  peg G 6 3
-  peg H 10 3
-  peg I 4 2
-  peg n 3 9
-  peg o 1 8
-  peg p 12 8
-  peg q 1 7
-  peg r 6 7
-  peg s 10 7
-  peg t 8 6
-  peg u 11 6
-  peg v 4 3
-
-  """
-
 const typed_with_save = "moves\nh\nSAVE  My Game.txt \nshift D 4 5\npull A\nundo\nmoves\nquit\n"
 
 test "a saved file has the seats, the starting pegs and the moves that stand" with scenarios {
@@ -284,21 +244,6 @@ test "a --save that's refused or fails stops the game from starting" with scenar
   })
 }
 
-const not_saved = "The game isn't saved: save FILE, or quit.\n"
-
-// Types a line, and returns what's printed up to the next prompt, or the end of the run.
-fn reply_to(process: HostProcess, line: Str) -> Text {
-  expect becomes_true(1m, () => process.stdout().contains(" to move: "))
-  start = process.stdout().size
-  process.type_text("{line}\n")
-  expect becomes_true(1m, () => {
-    reply = copy process.stdout()[start..]
-    reply.contains(" to move: ") or reply.contains(not_saved) or process.exit_code() is not none
-  })
-
-  process.stdout()[start..]
-}
-
 test "a failed rewrite says so after its move or undo, and the next tries again" with scenarios {
   with_tool(() => {
     process = start_command("--board 11 --blue human --save a")
@@ -330,22 +275,6 @@ test "a loaded game plays on, and undo reaches back into it" with scenarios {
       == board_11.replace("blue human", "blue easy") + "pull H\npull p\npull F\npull q\n"
   })
 }
-
-const own_board = """
-  red human
-  blue human
-  shifts 1
-  peg A 2 8
-  peg B 10 8
-  peg C 10 2
-  peg D 2 2
-  peg E 4 7
-  peg n 6 5
-  peg o 8 4
-
-  """
-
-const own_moves = "pull A\nshift o 8 3\nshift n 7 5\npass\npull C\npull o\npull B\npull n\n"
 
 test "a board that's written by hand is played to its end, and saved tidily" with scenarios {
   own = "RED human\r\nblue  human\r\nshifts 1\r\n\r\npeg o 8 4\r\npeg D 2 2\r\npeg c 10 2\r\n"
@@ -696,14 +625,6 @@ test "after --turn, the game can be saved only elsewhere" with scenarios {
   })
 }
 
-// A game of four moves, with no passes.
-const hexagon = "red human\nblue human\nshifts 0\n"
-  + "peg A 2 1\npeg B 6 3\npeg C 2 5\npeg n 5 1\npeg o 5 5\npeg p 1 3\n"
-
-const hexagon_moves: List<Text> = ["pull A\n", "pull n\n", "pull B\n", "pull o\n"]
-
-fn hexagon_after(count: Int) -> Text { hexagon + hexagon_moves[..count].join("") }
-
 type Name = g | other
 
 // What the player types, and what someone else does to the files meanwhile.
@@ -749,13 +670,6 @@ fn Desk.save(edit self, name: Name) -> Text? {
 fn Desk.write(edit self, name: Name, text: Str) {
   @files[name] = text
   write_file(name.name, text)
-}
-
-// The lines of a reply that aren't about the board.
-fn about_saving(reply: Str) -> List<Text> {
-  reply.lines()
-    .filter(line => line.lower_ascii().contains("sav") or line.contains("exists"))
-    .map(line => copy line)
 }
 
 fn Desk.play(edit self, process: HostProcess, line: Str, step: Int) {
