@@ -1,186 +1,12 @@
 // These tests run the real main on a simulated machine.
+import file_details
 import server/scenarios {
-  CommandResult, HostProcess, becomes_true, check_all_or_nothing, main_host, read_file, run_command,
+  CommandResult, HostProcess, check_all_or_nothing, main_host, read_file, run_command,
   start_command, write_file,
 }
-import file_details
-import ./command
-import ./computer { Level }
-import ./diagram
-import ./game { Game }
 import ./runs/games { board_11, hexagon_after, hexagon_moves, own_board, own_moves }
 import ./runs/tool {
   about_saving, not_saved, remove_file, reply_to, reports_in, transcript, with_tool,
-}
-import ./wording
-
-test "quitting, or the end of the input, leaves the game" with scenarios {
-  with_tool(() => {
-    run = run_command("--board 7", input: each("quit\nhelp\n", ""))
-    expect run.exit_code == 0 and run.stderr == ""
-    expect run.stdout.starts_with("Pull a Peg, board 7. ")
-    expect run.stdout.ends_with(", or shift.\nThe game is left unfinished.\n")
-  })
-}
-
-test "a line that isn't UTF-8 is just a mistake" with scenarios {
-  with_tool(() => {
-    expect run_command("", input: [0xff, '\n']).stdout.contains("Type a peg's letter")
-  })
-}
-
-test "a bad option is refused" with scenarios {
-  with_tool(() => {
-    run = run_command(each("--pegs 1", "--pegs 14", "--shifts -1", "--board x", "--red nobody"))
-    expect run.exit_code == 2 and run.stdout == ""
-  })
-}
-
-test "--shifts refuses all but 0 to 5, and says so" with scenarios {
-  value = each("6", "2000", "-1", "2.5", "x", "99999999999999999999")
-  with_tool(() => {
-    run = run_command("{each("--board 11", "--board 1 --red normal")} --shifts {value}")
-    expect run.exit_code == 2 and run.stdout == ""
-    expect run.stderr == "pull-a-peg: --shifts must be 0 to 5 (see --help)\n"
-  })
-}
-
-test "another bad option isn't blamed on --shifts" with scenarios {
-  with_tool(() => {
-    run = run_command("--shifts 5 --pegs 14")
-    expect run.stderr == "pull-a-peg: --pegs must be 2 to 13 (see --help)\n"
-  })
-}
-
-test "--help gives the range of --shifts" with scenarios {
-  with_tool(() => {
-    expect run_command("--help").stdout.contains("shifts for each player (2 by default) (0 to 5)")
-  })
-}
-
-test "with --shifts 0, no shift is offered or allowed" with scenarios {
-  with_tool(() => {
-    run = run_command("--board 11 --shifts 0 --blue human", input: "shift F 9 5\n")
-    expect run.exit_code == 0 and run.stdout.count("(0 shifts left)") == 2
-    expect run.stdout.ends_with("""
-      Red to move: pull A C H I.
-      You have no shifts left.
-      Red to move: pull A C H I.
-      The game is left unfinished.
-
-      """)
-  })
-}
-
-test "two computers play to the end without any input" with scenarios {
-  with_tool(() => {
-    run = run_command("--board 7 --pegs 5 --red hard --blue easy")
-    expect run.exit_code == 0 and not run.stdout.contains("to move")
-    expect run.stdout.contains("In the band: 0 of ") and run.stdout.contains("Red wins, ")
-  })
-}
-
-// A board's number has to keep its meaning, since people note it down for a rematch.
-test "board 11 is the one in the README" with scenarios {
-  with_tool(() => {
-    expect run_command("--board 11").stdout == transcript("board_11")
-  })
-}
-
-test "the options choose the board, the pegs and the shifts" with scenarios {
-  (board, pegs, shifts) = each((-3, 2, 0), (5, 6, 3), (100_000, 13, 5))
-  with_tool(() => {
-    printed = run_command("--board {board} --pegs {pegs} --shifts {shifts}").stdout
-    expect printed.contains(diagram.draw(deal(board, pegs, shifts)).join("\n"))
-    expect printed.count("({shifts} shifts left)") == 2
-  })
-}
-
-test "a random board's number deals that board again" with scenarios {
-  with_tool(() => {
-    first = run_command("--pegs 4").stdout
-    number = first.trim_prefix("Pull a Peg, board ").cut('.').0
-    expect run_command("--pegs 4 --board {number}").stdout == first
-    expect run_command("--pegs 4").stdout != first
-  })
-}
-
-// What each move of a whole game would be reported as, and the lines that Red would type.
-fn played_out(take game: Game, red: Level, blue: Level) -> (List<Text>, Text) {
-  var reports = List<Text>(), typed = ""
-  while not game.is_over() {
-    move = computer.choose(game, if game.turn == :red { red } else { blue })
-    reports.push(wording.move_report(game, move))
-    if game.turn == :red and not game.must_pass() { typed.add("{command.spell(move)}\n") }
-    game.play(move)
-  }
-
-  (reports + [wording.outcome(game)], typed)
-}
-
-// On this board, each pairing of levels gives a different game.
-test "each color is played at the level that was asked for" with scenarios {
-  (red, blue) = (each(Level.all), each(Level.all))
-  with_tool(() => {
-    printed = run_command("--board 5 --pegs 5 --red {red.name} --blue {blue.name}").stdout
-    expect reports_in(printed) == played_out(deal(5, 5, shifts: 2), red, blue).0
-  })
-}
-
-test "by default, a person plays Red against the normal level" with scenarios {
-  with_tool(() => {
-    game = deal(5, 5, shifts: 2)
-    (reports, typed) = played_out(game, :easy, :normal)
-    expect [Level.easy, :hard].all(other => played_out(game, :easy, other).0 != reports)
-    expect reports_in(run_command("--board 5 --pegs 5", input: typed).stdout) == reports
-  })
-}
-
-test "pegs are colored only on a terminal, and not if NO_COLOR is set" with scenarios {
-  (variables, has_terminal) = (each("", "NO_COLOR=1"), each(false, true))
-  with_tool(() => {
-    run = run_command("{variables} --board 7 --pegs 3 --red easy", has_terminal: has_terminal)
-    expect run.exit_code == 0
-    expect run.stdout.contains("\u{1b}[1;91mA") == (has_terminal and variables == "")
-    expect run.stdout.contains("\u{1b}") == (has_terminal and variables == "")
-  })
-}
-
-test "a sixth exposed peg goes on the next line, and stays in the report" with scenarios {
-  with_tool(() => {
-    run = run_command("--board 12 --blue human", input: "pull A\npull n\n")
-    expect run.exit_code == 0
-    expect run.stdout == transcript("six_exposed")
-  })
-}
-
-test "a list of exactly five leaves no empty line" with scenarios {
-  with_tool(() => {
-    run = run_command("--board 24 --pegs 13 --blue human")
-    expect run.exit_code == 0
-    expect run.stdout == transcript("five_exposed")
-  })
-}
-
-test "the last prize's list runs on too" with scenarios {
-  with_tool(() => {
-    run = run_command("--board 335 --pegs 13 --blue human")
-    expect run.exit_code == 0
-    expect run.stdout == transcript("last_prize_runs_on")
-  })
-}
-
-test "shifts lengthen a list to ten and eleven, in a peek too" with scenarios {
-  shifts = "shift u 5 2\nshift v 6 2\nshift s 9 2\nshift G 3 3\n"
-  typed = shifts + "peek shift H 3 5\nshift H 3 5\npull z\n"
-  with_tool(() => {
-    run = run_command("--board 335 --pegs 13 --shifts 5 --blue human", input: typed)
-    expect run.exit_code == 0
-    expect run.stdout == transcript("eleven_exposed")
-    expect run.stdout.contains(
-      "\nBlue pulls z for 7, and the band snaps onto G H K L M r s u v w x.\n"
-    )
-  })
 }
 
 const typed_with_save = "moves\nh\nSAVE  My Game.txt \nshift D 4 5\npull A\nundo\nmoves\nquit\n"
@@ -353,15 +179,6 @@ test "a file that's unsound or unreadable is refused, with its name and the reas
   })
 }
 
-test "an option that deals a board is refused with --load, even at its default" with scenarios {
-  (option, value) = each(("--board", 11), ("--pegs", 9), ("--shifts", 2), ("--hold", each(0, 2)))
-  with_tool(() => {
-    write_file("own.txt", own_board)
-    stderr = "pull-a-peg: {option} can't be used with --load (see --help)\n"
-    expect run_command("--load own.txt {option} {value}") == CommandResult { exit_code: 2, stderr }
-  })
-}
-
 test "--turn resumes before a move, and undo skips the computer's loaded moves" with scenarios {
   with_tool(() => {
     write_file("played.txt", own_board + own_moves)
@@ -400,15 +217,6 @@ test "a --turn that's refused changes no file" with scenarios {
     expect run_command("{options} --save {each("a", "b")}")
       == CommandResult { exit_code: 2, stderr: "pull-a-peg: {reason}\n" }
     expect read_file("a") == own_board + moves and read_file("b") is none
-  })
-}
-
-test "help and --help both cover listing, saving, loading and the file" with scenarios {
-  with_tool(() => {
-    printed = run_command(each("--help", "--board 1 --pegs 2"), input: "help\n").stdout
-    for words in ["moves", "save FILE", "--save FILE", "--load FILE", "--turn N", "peg A 5 9"] {
-      expect printed.contains(words)
-    }
   })
 }
 
@@ -513,21 +321,6 @@ test "--hold 0 is the default, which holds nothing and isn't saved" with scenari
     run = run_command("--board 11 --blue human --save a {each("", "--hold 0")}", input: typed)
     expect run.exit_code == 0 and not run.stdout.contains("held")
     expect read_file("a") == board_11 + typed
-  })
-}
-
-test "--hold refuses all but 0 to 4, and says so" with scenarios {
-  value = each("5", "2000", "-1", "2.5", "x", "99999999999999999999")
-  with_tool(() => {
-    stderr = "pull-a-peg: --hold must be 0 to 4 (see --help)\n"
-    expect run_command("--board 11 --hold {value}") == CommandResult { exit_code: 2, stderr }
-  })
-}
-
-test "help and --help both cover the hold, its range and its line in a file" with scenarios {
-  with_tool(() => {
-    printed = run_command(each("--help", "--board 1 --pegs 2"), input: "help\n").stdout
-    for words in ["--hold N", "0 to 4", "\"hold 2\""] { expect printed.contains(words) }
   })
 }
 

@@ -1,0 +1,33 @@
+// Games on dealt boards, from the first line to the last.
+import server/scenarios { run_command }
+import ./tool { transcript, with_tool }
+
+// A board's number has to keep its meaning, since people note it down for a rematch.
+test "board 11 is the one in the README" with scenarios {
+  with_tool(() => {
+    expect run_command("--board 11").stdout == transcript("board_11")
+  })
+}
+
+test "quitting, or the end of the input, leaves the game" with scenarios {
+  with_tool(() => {
+    run = run_command("--board 7", input: each("quit\nhelp\n", ""))
+    expect run.exit_code == 0 and run.stderr == ""
+    expect run.stdout.starts_with("Pull a Peg, board 7. ")
+    expect run.stdout.ends_with(", or shift.\nThe game is left unfinished.\n")
+  })
+}
+
+test "a line that isn't UTF-8 is just a mistake" with scenarios {
+  with_tool(() => {
+    expect run_command("", input: [0xff, '\n']).stdout.contains("Type a peg's letter")
+  })
+}
+
+test "two computers play to the end without any input" with scenarios {
+  with_tool(() => {
+    run = run_command("--board 7 --pegs 5 --red hard --blue easy")
+    expect run.exit_code == 0 and not run.stdout.contains("to move")
+    expect run.stdout.contains("In the band: 0 of ") and run.stdout.contains("Red wins, ")
+  })
+}
