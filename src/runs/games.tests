@@ -48,3 +48,6 @@ const hexagon = "red human\nblue human\nshifts 0\n"
 pub const hexagon_moves: List<Text> = ["pull A\n", "pull n\n", "pull B\n", "pull o\n"]
 
 pub fn hexagon_after(count: Int) -> Text { hexagon + hexagon_moves[..count].join("") }
+
+// Plays board 11, and saves it as "My Game.txt" on the way.
+pub const typed_with_save = "moves\nh\nSAVE  My Game.txt \nshift D 4 5\npull A\nundo\nmoves\nquit\n"
