@@ -1,15 +1,14 @@
-// These tests run the real main on a simulated machine.
+// Saving a game. saving_model.tests mixes these cases at random.
 import file_details
 import server/scenarios {
   CommandResult, HostProcess, check_all_or_nothing, main_host, read_file, run_command,
   start_command, write_file,
 }
-import ./runs/games {
-  board_11, hexagon_after, hexagon_moves, own_board, own_moves, typed_with_save,
-}
-import ./runs/tool {
-  about_saving, not_saved, remove_file, reply_to, reports_in, transcript, with_tool,
-}
+import ../game { Game }
+import ./games { board_11, hexagon_after, own_board, own_moves, typed_with_save }
+import ./tool { about_saving, not_saved, remove_file, reply_to, reports_in, transcript, with_tool }
+
+// What's written, and when.
 
 test "a saved file has the seats, the starting pegs and the moves that stand" with scenarios {
   with_tool(() => {
@@ -39,6 +38,8 @@ test "a later save switches files, and may go back to an earlier one" with scena
     expect read_file("b") == board_11 + "pull H\npull p\n"
   })
 }
+
+// Files that a save may not replace.
 
 test "after a save that's refused or fails, the earlier saving goes on" with scenarios {
   (name, reply) = each(
@@ -70,28 +71,6 @@ test "a --save that's refused or fails stops the game from starting" with scenar
   })
 }
 
-test "a failed rewrite says so after its move or undo, and the next tries again" with scenarios {
-  with_tool(() => {
-    process = start_command("--board 11 --blue human --save a")
-    _ = reply_to(process, "h")
-    main_host().edit_disk(disk => { disk.free_bytes = 0 })
-    for line in ["p", "undo", "undo", "h"] {
-      expect reply_to(process, line).contains("11  12\nCan't save to a.\n")
-    }
-
-    for line in ["z", "moves", "show", "peek p"] {
-      expect not reply_to(process, line).contains("Can't save")
-    }
-
-    expect read_file("a") == board_11 + "pull H\n"
-    main_host().edit_disk(disk => { disk.free_bytes = 1_000_000 })
-    expect not reply_to(process, "q").contains("Can't save")
-    expect read_file("a") == board_11 + "pull H\npull q\n"
-    process.close_input()
-    expect process.wait_for_exit(1m) == 0
-  })
-}
-
 test "loading saves nothing, but lets the file be saved by that very name" with scenarios {
   with_tool(() => {
     write_file("a", own_board)
@@ -103,56 +82,28 @@ test "loading saves nothing, but lets the file be saved by that very name" with 
   })
 }
 
-// The disk and the processes are sound here, so the answer is exact. The next test has the faults.
-test "of two runs that save to one new name at once, just one gets it" with scenarios {
-  with_tool(() => simulate(except: [:crash, :power_loss, :error], () => {
-    write_file("own", own_board)
-    runs = ["b", "a"].map(peg => start_command("--load own --save a", piped_input: peg))
-    codes = runs.map(run => run.wait_for_exit(1m))
-    expect codes == [0, 2] or codes == [2, 0]
-    expect read_file("a") == own_board + if codes[0] == 0 { "pull B\n" } else { "pull A\n" }
-  }))
-}
-
-test "whatever fails, the file is a whole save, and no other file is harmed" with scenarios {
-  saves = ["", "pull A\n", "pull A\nshift o 8 3\n", "pull A\npass\n"].map(it => own_board + it)
+test "looking back with --turn doesn't erase the game" with scenarios {
   with_tool(() => {
-    write_file("own", own_board)
-    write_file("letter", "Keep this.\n")
-    process = start_command("--load own --save a")
-    _ = reply_to(process, "moves")
-    simulate(() => {
-      process.type_text("a\nsave letter\nshift o 8 3\nundo\npass\n")
-      process.close_input()
-      _ = process.wait_for_exit(1h)
-    })
-
-    expect read_file("a") is some(text) and saves.has(text)
-    expect read_file("letter") == "Keep this.\n" and read_file("own") == own_board
-    if process.exit_code() == 0 { expect read_file("a") == saves[3] }
+    write_file("g", own_board + own_moves)
+    run = run_command("--load g --turn 1 --save g", input: "quit\n")
+    expect read_file("g") == own_board + own_moves
+    expect run == CommandResult { exit_code: 2, stderr: "pull-a-peg: g already exists.\n" }
   })
 }
 
-test "a save at the start happens completely or not at all" with scenarios {
+test "after --turn, the game can be saved only elsewhere" with scenarios {
+  game =
+    board_11.replace("shifts 2\n", "shifts 2\nhold 4\n") + "shift G 7 3\npull n\npull I\npull o\n"
   with_tool(() => {
-    write_file("a", own_board + own_moves)
-    check_all_or_nothing("--load a --red easy --save a")
+    write_file("g", game + "pull A\np\n")
+    run = run_command("--load g --turn 5", input: "save g\nsave retry\npull G\nquit\n")
+    expect about_saving(run.stdout) == ["g already exists.", "Saving to retry."]
+    expect run.exit_code == 0 and run.stdout.contains("\nRed pulls G for 0.\n")
+    expect read_file("g") == game + "pull A\np\n" and read_file("retry") == game + "pull G\n"
   })
 }
 
 const changed = "g has changed, and wasn't saved over.\n"
-
-test "a move in one run doesn't erase the moves that another has saved" with scenarios {
-  with_tool(() => {
-    write_file("g", board_11)
-    process = start_command("--load g --save g")
-    _ = reply_to(process, "moves")
-    expect run_command("--load g --save g", input: "h\nn\na\no\n").exit_code == 0
-    reply = reply_to(process, "c")
-    expect read_file("g") == board_11 + "pull H\npull n\npull A\npull o\n"
-    expect reply.contains("11  12\n{changed}Blue to move")
-  })
-}
 
 test "a letter that takes a save's place is left alone, until it's gone" with scenarios {
   with_tool(() => {
@@ -181,6 +132,31 @@ test "a folder that takes a save's place is left alone" with scenarios {
   })
 }
 
+// Two runs that save to one file.
+
+test "a move in one run doesn't erase the moves that another has saved" with scenarios {
+  with_tool(() => {
+    write_file("g", board_11)
+    process = start_command("--load g --save g")
+    _ = reply_to(process, "moves")
+    expect run_command("--load g --save g", input: "h\nn\na\no\n").exit_code == 0
+    reply = reply_to(process, "c")
+    expect read_file("g") == board_11 + "pull H\npull n\npull A\npull o\n"
+    expect reply.contains("11  12\n{changed}Blue to move")
+  })
+}
+
+// The disk and the processes are sound here, so the answer is exact. The next test has the faults.
+test "of two runs that save to one new name at once, just one gets it" with scenarios {
+  with_tool(() => simulate(except: [:crash, :power_loss, :error], () => {
+    write_file("own", own_board)
+    runs = ["b", "a"].map(peg => start_command("--load own --save a", piped_input: peg))
+    codes = runs.map(run => run.wait_for_exit(1m))
+    expect codes == [0, 2] or codes == [2, 0]
+    expect read_file("a") == own_board + if codes[0] == 0 { "pull B\n" } else { "pull A\n" }
+  }))
+}
+
 test "of two runs that move in one saved game at once, just one saves over it" with scenarios {
   with_tool(() => {
     write_file("g", own_board)
@@ -195,6 +171,30 @@ test "of two runs that move in one saved game at once, just one saves over it" w
     refused = runs.map(run => run.stdout().contains(changed))
     expect refused[0] != refused[1]
     expect read_file("g") == own_board + if refused[1] { "pull A\n" } else { "pull B\n" }
+  })
+}
+
+// A disk that fails.
+
+test "a failed rewrite says so after its move or undo, and the next tries again" with scenarios {
+  with_tool(() => {
+    process = start_command("--board 11 --blue human --save a")
+    _ = reply_to(process, "h")
+    main_host().edit_disk(disk => { disk.free_bytes = 0 })
+    for line in ["p", "undo", "undo", "h"] {
+      expect reply_to(process, line).contains("11  12\nCan't save to a.\n")
+    }
+
+    for line in ["z", "moves", "show", "peek p"] {
+      expect not reply_to(process, line).contains("Can't save")
+    }
+
+    expect read_file("a") == board_11 + "pull H\n"
+    main_host().edit_disk(disk => { disk.free_bytes = 1_000_000 })
+    expect not reply_to(process, "q").contains("Can't save")
+    expect read_file("a") == board_11 + "pull H\npull q\n"
+    process.close_input()
+    expect process.wait_for_exit(1m) == 0
   })
 }
 
@@ -213,132 +213,33 @@ test "a save that fails at any step isn't taken for someone else's change" with 
   })
 }
 
-test "looking back with --turn doesn't erase the game" with scenarios {
+test "whatever fails, the file is a whole save, and no other file is harmed" with scenarios {
+  saves = ["", "pull A\n", "pull A\nshift o 8 3\n", "pull A\npass\n"].map(it => own_board + it)
   with_tool(() => {
-    write_file("g", own_board + own_moves)
-    run = run_command("--load g --turn 1 --save g", input: "quit\n")
-    expect read_file("g") == own_board + own_moves
-    expect run == CommandResult { exit_code: 2, stderr: "pull-a-peg: g already exists.\n" }
-  })
-}
-
-test "after --turn, the game can be saved only elsewhere" with scenarios {
-  game =
-    board_11.replace("shifts 2\n", "shifts 2\nhold 4\n") + "shift G 7 3\npull n\npull I\npull o\n"
-  with_tool(() => {
-    write_file("g", game + "pull A\np\n")
-    run = run_command("--load g --turn 5", input: "save g\nsave retry\npull G\nquit\n")
-    expect about_saving(run.stdout) == ["g already exists.", "Saving to retry."]
-    expect run.exit_code == 0 and run.stdout.contains("\nRed pulls G for 0.\n")
-    expect read_file("g") == game + "pull A\np\n" and read_file("retry") == game + "pull G\n"
-  })
-}
-
-type Name = g | other
-
-// What the player types, and what someone else does to the files meanwhile.
-type Event =
-  | move
-  | undo
-  | save(Name)
-  | remove(Name)
-  | write_letter(Name)
-  | write_game(Name, moves: u8)  // Perhaps the very text that this run saved, or is about to.
-  | add_blank_line(Name)
-
-// A plain model of one run's saving.
-type Desk {
-  files: Map<Name, Text>,
-  own: Map<Name, Text>,  // What the run last loaded or saved under each name.
-  current: Name? = none,
-  move_count: Int,
-  is_behind: Bool = false,  // The latest rewrite was refused, with no good save since.
-}
-
-fn Desk.is_over(self) -> Bool { @move_count == hexagon_moves.size }
-
-// What follows a reply: a finished game asks to be saved until it is.
-fn Desk.reminder(self) -> List<Text> {
-  if @is_over() and @is_behind { [copy not_saved.trim()] } else { [] }
-}
-
-// Returns what the run has to say if it's refused.
-fn Desk.save(edit self, name: Name) -> Text? {
-  if @files.get(name) is some(text) {
-    own = @own.get(name) else return "{name.name} already exists."
-    if text != own { return "{name.name} has changed, and wasn't saved over." }
-  }
-
-  @files[name] = hexagon_after(@move_count)
-  @own[name] = hexagon_after(@move_count)
-  @current = name
-  @is_behind = false
-  none
-}
-
-fn Desk.write(edit self, name: Name, text: Str) {
-  @files[name] = text
-  write_file(name.name, text)
-}
-
-fn Desk.play(edit self, process: HostProcess, line: Str, step: Int) {
-  @move_count += step
-  var said = List<Text>()
-  if copy @current is some(name) and @save(name) is some(refusal) {
-    said.push(refusal)
-    @is_behind = true
-  }
-
-  expect about_saving(reply_to(process, line)) == said + @reminder()
-}
-
-fn Desk.act(edit self, process: HostProcess, event: Event) {
-  match event {
-    :move | :undo if @is_over() => expect reply_to(process, "undo") == not_saved
-    :move => if @move_count < 3 { @play(process, hexagon_moves[@move_count].trim(), 1) }
-    :undo => if @move_count > 0 { @play(process, "undo", -1) }
-    :save(name) => {
-      said = @save(name) else "Saving to {name.name}."
-      expect about_saving(reply_to(process, "save {name.name}")) == [said] + @reminder()
-    }
-    :remove(name) => {
-      _ = @files.swap_remove(name)
-      remove_file("./{name.name}")
-    }
-    :write_letter(name) => @write(name, "Keep this.\n")
-    :write_game(name, moves) => @write(name, hexagon_after(moves % 5))
-    :add_blank_line(name) => @write(name, (@files.get(name) else "") + "\n")
-  }
-
-  for name in Name.all { expect read_file(name.name) == @files.get(name) }
-}
-
-test "a run replaces only what it last loaded or saved, and says if its save is behind" (
-  looks_back: Bool,
-  events: [Event; 12],
-  ending: [Event; 4]?,
-) with scenarios {
-  with_tool(() => {
-    var desk = Desk { files: Map(), own: Map(), move_count: if looks_back { 1 } else { 2 } }
-    desk.write(:g, hexagon_after(2))
-    if not looks_back { desk.own[:g] = hexagon_after(2) }
-    process = start_command(if looks_back { "--load g --turn 2" } else { "--load g" })
+    write_file("own", own_board)
+    write_file("letter", "Keep this.\n")
+    process = start_command("--load own --save a")
     _ = reply_to(process, "moves")
-    for event in events { desk.act(process, event) }
+    simulate(() => {
+      process.type_text("a\nsave letter\nshift o 8 3\nundo\npass\n")
+      process.close_input()
+      _ = process.wait_for_exit(1h)
+    })
 
-    if ending is some(last_events) {
-      for move in hexagon_moves[desk.move_count..] { desk.play(process, move.trim(), 1) }
-      for event in last_events {
-        if desk.is_behind { desk.act(process, event) }
-      }
-    }
-
-    // The exit code says whether the file that follows the game has all of it.
-    process.close_input()
-    expect process.wait_for_exit(1m) == Int(desk.is_behind)
-    for name in Name.all { expect read_file(name.name) == desk.files.get(name) }
+    expect read_file("a") is some(text) and saves.has(text)
+    expect read_file("letter") == "Keep this.\n" and read_file("own") == own_board
+    if process.exit_code() == 0 { expect read_file("a") == saves[3] }
   })
 }
+
+test "a save at the start happens completely or not at all" with scenarios {
+  with_tool(() => {
+    write_file("a", own_board + own_moves)
+    check_all_or_nothing("--load a --red easy --save a")
+  })
+}
+
+// Leaving a game whose save is out of date.
 
 // Plays all but the last move, removes the save's folder, and then types these lines.
 fn end_without_folder(typed: Str) -> HostProcess {
