@@ -1,6 +1,7 @@
 // Endgames from real games, in which the computer has a win or a draw to keep.
-import server/scenarios { run_command, write_file }
-import ./tool { with_tool }
+import server/scenarios { CommandResult, run_command, write_file }
+import ./games { five_pegs_game }
+import ./tool { transcript, with_tool }
 
 const board_81_game = "red hard\nblue hard\nshifts 2\n"
   + "peg A 9 9\npeg B 4 8\npeg C 5 8\npeg D 6 8\npeg E 12 7\npeg F 1 5\npeg G 3 5\n"
@@ -53,5 +54,13 @@ test "hard goes on to win the games that it could have won" with scenarios {
     write_file("g", game)
     run = run_command("--load g --turn {turn} --red hard --blue hard")
     expect run.stdout.lines().last()?.cut(',').0 == "{winner} wins"
+  })
+}
+
+test "normal finds its only winning move with five pegs left" with scenarios {
+  with_tool(() => {
+    write_file("five", five_pegs_game)
+    expect run_command("--load five", input: "quit\n")
+      == CommandResult { stdout: transcript("normal_wins") }
   })
 }

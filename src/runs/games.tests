@@ -51,3 +51,12 @@ pub fn hexagon_after(count: Int) -> Text { hexagon + hexagon_moves[..count].join
 
 // Plays board 11, and saves it as "My Game.txt" on the way.
 pub const typed_with_save = "moves\nh\nSAVE  My Game.txt \nshift D 4 5\npull A\nundo\nmoves\nquit\n"
+
+// Red has nothing to pull at first.
+pub const corner_board =
+  "red human\nblue human\nshifts 1\n" + "peg A 2 2\npeg n 1 1\npeg o 5 1\npeg p 1 5\n"
+
+// Three moves, which leave five pegs, and Blue to move with the only shift.
+pub const five_pegs_game = "red human\nblue normal\nshifts 1\n"
+  + "peg A 9 4\npeg B 1 9\npeg n 1 6\npeg o 5 7\npeg p 4 5\npeg q 1 8\npeg r 6 4\n"
+  + "shift p 3 6\npull q\npull A\n"

@@ -1,7 +1,7 @@
 // Loading a game with --load, and going back in it with --turn.
 import server/scenarios { CommandResult, read_file, run_command, write_file }
 import ../game { Game }
-import ./games { board_11, own_board, own_moves, typed_with_save }
+import ./games { board_11, corner_board, five_pegs_game, own_board, own_moves, typed_with_save }
 import ./tool { transcript, with_tool }
 
 test "a loaded game plays on, and undo reaches back into it" with scenarios {
@@ -60,6 +60,7 @@ test "a file that's unsound or unreadable is refused, with its name and the reas
     (own_board + "shift o 13 3\n", "line 11: Columns run from 1 to 12, and rows from 1 to 9."),
     (own_board + "peg e 1 1\n", "line 11: There's already a peg E."),
     (own_board + "peg F 2 2\n", "line 11: There's already a peg at (2, 2)."),
+    (corner_board + "\npeg B 5 1\npeg A 9 9\n", "line 9: There's already a peg at (5, 1)."),
     (
       own_board.replace("shifts 1", "shifts 1\nhold 5"),
       "line 4: Expected \"hold\", and then a number from 0 to 4.",
@@ -109,6 +110,14 @@ test "--turn takes each move's number, and keeps just the moves before it" with 
     expect run.stdout.replace("from a.", "from cut.") == run_command("--load cut --save cut").stdout
     expect run.exit_code == 0 and read_file("b") == read_file("cut")
     expect read_file("a") == own_board + own_moves
+  })
+}
+
+test "--turn can't name the move that's still to be made" with scenarios {
+  with_tool(() => {
+    write_file("five", five_pegs_game)
+    expect run_command("--load five --turn 4")
+      == CommandResult { exit_code: 2, stderr: "pull-a-peg: --turn must be 1 to 3\n" }
   })
 }
 

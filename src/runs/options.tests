@@ -79,20 +79,13 @@ test "a bad option is refused" with scenarios {
   })
 }
 
-test "--shifts refuses all but 0 to 5, and says so" with scenarios {
-  value = each("6", "2000", "-1", "2.5", "x", "99999999999999999999")
+test "--shifts and --hold refuse all but their ranges, and say what those are" with scenarios {
+  (option, most) = each(("--shifts", 5), ("--hold", 4))
+  value = each("{most + 1}", "2000", "-1", "2.5", "x", "99999999999999999999")
   with_tool(() => {
-    run = run_command("{each("--board 11", "--board 1 --red normal")} --shifts {value}")
-    expect run.exit_code == 2 and run.stdout == ""
-    expect run.stderr == "pull-a-peg: --shifts must be 0 to 5 (see --help)\n"
-  })
-}
-
-test "--hold refuses all but 0 to 4, and says so" with scenarios {
-  value = each("5", "2000", "-1", "2.5", "x", "99999999999999999999")
-  with_tool(() => {
-    stderr = "pull-a-peg: --hold must be 0 to 4 (see --help)\n"
-    expect run_command("--board 11 --hold {value}") == CommandResult { exit_code: 2, stderr }
+    stderr = "pull-a-peg: {option} must be 0 to {most} (see --help)\n"
+    expect run_command("{each("--board 11", "--board 1 --red normal")} {option} {value}")
+      == CommandResult { exit_code: 2, stderr }
   })
 }
 
@@ -118,18 +111,11 @@ test "--help gives the range of --shifts" with scenarios {
   })
 }
 
-test "help and --help both cover listing, saving, loading and the file" with scenarios {
+test "help and --help both cover listing, saving, loading, holds and the file" with scenarios {
+  about_files = ["moves", "save FILE", "--save FILE", "--load FILE", "--turn N", "peg A 5 9"]
+  about_holds = ["--hold N", "0 to 4", "\"hold 2\""]
   with_tool(() => {
     printed = run_command(each("--help", "--board 1 --pegs 2"), input: "help\n").stdout
-    for words in ["moves", "save FILE", "--save FILE", "--load FILE", "--turn N", "peg A 5 9"] {
-      expect printed.contains(words)
-    }
-  })
-}
-
-test "help and --help both cover the hold, its range and its line in a file" with scenarios {
-  with_tool(() => {
-    printed = run_command(each("--help", "--board 1 --pegs 2"), input: "help\n").stdout
-    for words in ["--hold N", "0 to 4", "\"hold 2\""] { expect printed.contains(words) }
+    for words in about_files[..] + about_holds { expect printed.contains(words) }
   })
 }

@@ -1,5 +1,6 @@
-// Games on dealt boards, from the first line to the last.
-import server/scenarios { run_command }
+// Playing a game, from the first line to the last.
+import server/scenarios { CommandResult, run_command, write_file }
+import ./games { corner_board }
 import ./tool { transcript, with_tool }
 
 // A board's number has to keep its meaning, since people note it down for a rematch.
@@ -29,5 +30,20 @@ test "two computers play to the end without any input" with scenarios {
     run = run_command("--board 7 --pegs 5 --red hard --blue easy")
     expect run.exit_code == 0 and not run.stdout.contains("to move")
     expect run.stdout.contains("In the band: 0 of ") and run.stdout.contains("Red wins, ")
+  })
+}
+
+test "a small board can be won before Blue has a turn" with scenarios {
+  with_tool(() => {
+    expect run_command("--board 211 --pegs 2", input: "pull B\n")
+      == CommandResult { stdout: transcript("lopsided") }
+  })
+}
+
+test "a game with a redraw, two mistakes and a typed pass ends in a draw" with scenarios {
+  with_tool(() => {
+    write_file("corner", corner_board)
+    expect run_command("--load corner", input: "\nshift a 13 2\npass\npass\nn\na\n")
+      == CommandResult { stdout: transcript("corner") }
   })
 }

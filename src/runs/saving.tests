@@ -39,6 +39,18 @@ test "a later save switches files, and may go back to an earlier one" with scena
   })
 }
 
+test "a loosely written file is saved over tidily, and loads again" with scenarios {
+  loose = "\u{feff}Red\thuman\r\nblue\t easy\r\nshifts 0\r\npeg\tp\t1\t3\r\npeg A 2 1\r\n"
+    + "peg B 6 3\r\npeg C 2 5\r\npeg n 5 1\r\npeg o 5 5\r\npull A\r\npull p"
+  with_tool(() => {
+    write_file("loose", loose)
+    expect run_command("--load loose", input: "save ./loose\nsave loose\nundo\nquit\n")
+      == CommandResult { stdout: transcript("loose_saved") }
+    expect read_file("loose") == hexagon_after(0).replace("blue human", "blue easy")
+    expect run_command("--load loose") == CommandResult { stdout: transcript("loose_reloaded") }
+  })
+}
+
 // Files that a save may not replace.
 
 test "after a save that's refused or fails, the earlier saving goes on" with scenarios {
