@@ -2,13 +2,15 @@
 import ./game { Move }
 import ./grid { Column, Hole, Row }
 
-pub type Command = play(Move) | peek(Move) | hint | undo | moves | show | help | quit
+pub type Command = play(Move) | peek(Move) | hint | undo | moves | save(Text) | show | help | quit
 pub type Mistake = not_understood | off_the_board
 
 const separators = ascii_set(" \t,")
 
-// Case doesn't matter, since the two colors never share a letter.
+// Case matters only in a file's name, since the two colors never share a letter.
 pub fn parse(line: Str) -> Command {
+  if file_to_save(line) is some(name) { return :save(name) }
+
   lower = line.lower_ascii()
   words = lower.split_in(separators).filter(word => not word.is_empty())
   match words {
@@ -23,12 +25,8 @@ pub fn parse(line: Str) -> Command {
   }
 }
 
-pub fn is_quit(line: Str) -> Bool {
-  (parse(line) catch _ { return false }) == :quit
-}
-
-// The FILE of `save FILE`. It isn't a Command, since a session can't write files.
-pub fn file_to_save(line: Str) -> Str? {
+// The FILE of `save FILE` is the rest of the line, with any spaces and commas inside it.
+fn file_to_save(line: Str) -> Str? {
   trimmed = line.trim()
   first_word = try trimmed.words().first()
   name = trimmed[first_word.size..].trim()

@@ -11,11 +11,10 @@ expect parse("undo") == :undo
 expect parse(each("moves", " Moves ")) == :moves
 expect parse("quit") == :quit
 
-expect file_to_save(each("save My Game.txt", " SAVE \t My Game.txt \r")) == "My Game.txt"
-expect file_to_save("save a,  b") == "a,  b"
-expect file_to_save("save save") == "save"
-expect file_to_save(each("", "save", "save  ", "saved x", "save,x", "peek save x")) is none
-expect parse(each("save", "save  ")) fails :not_understood
+expect parse(each("save My Game.txt", " SAVE \t My Game.txt \r")) == :save("My Game.txt")
+expect parse("save a,  b") == :save("a,  b")
+expect parse("save save") == :save("save")
+expect parse(each("save", "save  ", "saved x", "save,x", "peek save x")) fails :not_understood
 
 expect parse(
   each("pull", "ab", "1", "é", "pull a b", "shift a 1", "shift a x 1", "shift a 1 y")
@@ -34,5 +33,4 @@ test "a move reads back as it was spelled" (to: Hole) {
 
 test "no line makes the parser panic" (line: Text) {
   _ = parse(line) catch _ { :show }
-  _ = file_to_save(line)
 }

@@ -8,7 +8,7 @@ import ./diagram { Style }
 import ./game { Hold, ShiftCount, max_hold, max_shifts }
 import ./game_file { SavedGame }
 import ./saving { Saver }
-import ./session { Seat, Session }
+import ./session { Reply, Seat, Session }
 import ./wording
 
 // Pull a Peg: pull your pegs from a stretched rubber band, and score the area that it sweeps.
@@ -80,7 +80,8 @@ fn file_text(session: Session) -> Text {
 }
 
 // The end of the input acts as `quit`.
-fn typed_line(edit input: io.Reader) -> Text {
+fn ask(prompt: Str, edit input: io.Reader) -> Text {
+  Console.print(prompt)
   match input.read_line() {
     some(bytes) => system.decode_file_name(bytes)  // A file's name needn't be UTF-8.
     none => "quit"
@@ -93,42 +94,41 @@ fn save_as(name: Str, session: Session, edit saver: Saver) -> Text {
   "Saving to {name}."
 }
 
-// Plays a turn, or answers a typed line, and returns the lines to print.
-fn step(edit session: Session, edit saver: Saver, edit input: io.Reader) -> List<Text> {
+// Brings any save up to date, and returns a line only if that fails.
+fn keep_saved(session: Session, edit saver: Saver) -> List<Text> {
+  saver.rewrite(file_text(session)) catch e { return [wording.save_error(e)] }
+  []
+}
+
+// Plays a turn, or answers a typed line.
+fn step(edit session: Session, edit input: io.Reader) -> Reply {
   proved require session.history.game.band.area() != 0
 
-  if session.play_unasked() is some(lines) { return lines }
-  Console.print(session.prompt())
-  line = typed_line(edit input)
-  name = command.file_to_save(line) else return session.respond(line)
-  [save_as(name, session, edit saver)]
+  if session.play_unasked() is some(lines) { return :change(lines) }
+  line = ask(session.prompt(), edit input)
+  session.respond(line)
 }
 
 // A finished game has no next move at which to try again, so this asks until it's saved.
 fn insist_on_save(session: Session, edit saver: Saver, edit input: io.Reader) {
   while saver.is_behind {
-    Console.print("The game isn't saved: save FILE, or quit.")
-    line = typed_line(edit input)
-    if command.is_quit(line) { return }
-    if command.file_to_save(line) is some(name) {
-      Console.print(save_as(name, session, edit saver))
-    }
+    line = ask("The game isn't saved: save FILE, or quit.", edit input)
+    order = command.parse(line) catch _ { continue }
+    if order is :quit { return }
+    if order is :save(name) { Console.print(save_as(name, session, edit saver)) }
   }
 }
 
 fn play(take session: Session, edit saver: Saver) {
   var input = io.stdin()
   while not session.is_finished() {
-    move_count = session.history.moves.size
-    var lines = step(edit session, edit saver, edit input)
+    print_lines(match step(edit session, edit input) {
+      :answer(lines) => lines
+      :save(name) => [save_as(name, session, edit saver)]
 
-    // Only a move or an undo changes the count. It's saved before it's shown, so that a game
-    // that's interrupted has every move that was seen.
-    if session.history.moves.size != move_count {
-      saver.rewrite(file_text(session)) catch e { lines.push(wording.save_error(e)) }
-    }
-
-    print_lines(lines)
+      // It's saved before it's shown, so a game that's interrupted has every move that was seen.
+      :change(lines) => lines + keep_saved(session, edit saver)
+    })
   }
 
   if session.history.game.is_over() { insist_on_save(session, edit saver, edit input) }

@@ -22,6 +22,12 @@ pub type Session {
   has_quit: Bool = false,
 }
 
+// What a typed line comes to. A session can't write files, so it tells its caller when to.
+pub type Reply =
+  | answer(List<Text>)  // Lines that leave the game as it was.
+  | change(List<Text>)  // Lines that show a move or an undo.
+  | save(name: Text)    // The player wants the game saved to this file.
+
 pub fn Session.new(
   take game: Game,
   red: Seat = :human,
@@ -114,11 +120,11 @@ spec fn is_effect(order: Command, before: Session, after: Session) -> Bool {
       after == before
     }
     :quit => after == Session { ..before, has_quit: true }
-    :peek(_) | :hint | :moves | :show | :help => after == before
+    :peek(_) | :hint | :moves | :save(_) | :show | :help => after == before
   }
 }
 
-pub fn Session.respond(edit self, line: Str) -> List<Text> {
+pub fn Session.respond(edit self, line: Str) -> Reply {
   proved require @history.game.band.area() != 0, @asks(@history.game)
   claim if command.parse(line) returns order {
     is_effect(order, old self, self)
@@ -126,18 +132,20 @@ pub fn Session.respond(edit self, line: Str) -> List<Text> {
     self == old self
   }
 
+  // So the caller misses no change that it has to save.
+  claim (result is :change(_)) == (@history != old @history)
   claim terminates
   claim never panics except ["deep recursion"]
 
   @obey(command.parse(line)) catch e {
     match e {
-      Mistake(reason) => [wording.mistake(reason)]
-      Refusal(reason) => [wording.refusal(reason)]
+      Mistake(reason) => :answer([wording.mistake(reason)])
+      Refusal(reason) => :answer([wording.refusal(reason)])
     }
   }
 }
 
-fn Session.obey(edit self, order: Command) -> List<Text> {
+fn Session.obey(edit self, order: Command) -> Reply {
   proved require @history.game.band.area() != 0
   spec before = old self
 
@@ -145,18 +153,20 @@ fn Session.obey(edit self, order: Command) -> List<Text> {
   claim if order is :play(move) { succeeds == before.history.game.allows(move) }
   claim if order is :undo { succeeds }
   claim is_effect(order, before, self)
+  claim if succeeds { (result is :change(_)) == (@history != before.history) }
 
   match order {
-    :play(move) => @play(move)
-    :peek(move) => @peek(move)
-    :hint => ["The computer would {command.spell(computer.choose(@history.game, :hard))}."]
+    :play(move) => :change(@play(move))
+    :peek(move) => :answer(@peek(move))
+    :hint => :answer(["The computer would {command.spell(computer.choose(@history.game, :hard))}."])
     :undo => @undo()
-    :moves => wording.move_list(@history)
-    :show => @board()
-    :help => wording.help.lines().map(line => "{line}")
+    :moves => :answer(wording.move_list(@history))
+    :save(name) => :save(name)
+    :show => :answer(@board())
+    :help => :answer(wording.help.lines().map(line => "{line}"))
     :quit => {
       @has_quit = true
-      ["The game is left unfinished."]
+      :answer(["The game is left unfinished."])
     }
   }
 }
@@ -170,15 +180,15 @@ fn Session.peek(self, move: Move) -> List<Text> {
   lines
 }
 
-fn Session.undo(edit self) -> List<Text> {
+fn Session.undo(edit self) -> Reply {
   last_typed = @history.moves.find_last_where(played => {
     @seat(played.before.turn) == :human and not played.before.must_pass()
   })
 
-  @history.rewind(last_typed else return ["There's no move to take back."])
+  @history.rewind(last_typed else return :answer(["There's no move to take back."]))
   var lines: List<Text> = ["", "{@history.game.turn.title} takes back a move."]
   lines.append(@board())
-  lines
+  :change(lines)
 }
 
 fn Session.play(edit self, move: Move) -> List<Text> {

@@ -2,6 +2,13 @@ import ./boards { board, holding, puzzle, scatter, square }
 import ./deal { deal }
 import ./grid { Hole }
 
+fn Reply.lines(self) -> List<Text> {
+  match self {
+    :answer(lines) | :change(lines) => lines
+    :save(_) => panic("a save has no lines")
+  }
+}
+
 test "a bad line or a refused move is explained, and costs nothing" {
   (line, reply) = each(
     ("z", "There's no peg z on the board."),
@@ -17,25 +24,25 @@ test "a bad line or a refused move is explained, and costs nothing" {
     ("what?", "Type a peg's letter to pull it, or \"help\" for the commands."),
   )
   var session = Session(square())
-  expect session.respond(line) == [reply]
+  expect session.respond(line) == :answer([reply])
   expect session == Session(square())
 }
 
 test "each move is reported" {
   var session = Session(square())
   expect session.prompt() == "Red to move: pull A B C, or shift."
-  expect session.respond("shift d 2 2")[1] == "Red shifts D to (2, 2)."
-  expect session.respond("n")[1] == "Blue pulls n for 4."
+  expect session.respond("shift d 2 2").lines()[1] == "Red shifts D to (2, 2)."
+  expect session.respond("n").lines()[1] == "Blue pulls n for 4."
   expect session.prompt() == "Red to move: pull A B C."
-  expect session.respond("shift d 3 3") == ["You have no shifts left."]
-  expect session.respond("b")[1] == "Red pulls B for 3, and the band snaps onto p."
+  expect session.respond("shift d 3 3") == :answer(["You have no shifts left."])
+  expect session.respond("b").lines()[1] == "Red pulls B for 3, and the band snaps onto p."
 }
 
 test "a player who can only pass isn't asked" {
   var session = Session(board([('n', 1, 1), ('o', 2, 1), ('p', 1, 2)]))
   expect session.play_unasked() == ["", "Red has nothing to pull, and passes."]
   expect session.play_unasked() is none
-  expect session.respond("n").last() == "Blue wins, 0.5 to 0."
+  expect session.respond("n").lines().last() == "Blue wins, 0.5 to 0."
   expect session.is_finished()
 }
 
@@ -44,7 +51,7 @@ test "a player who could still shift is asked" {
   expect session.play_unasked() is none
   expect session.prompt() == "Red to move: shift, or pass."
   for line in ["pass", "n"] { _ = session.respond(line) }
-  expect session.respond("a").last() == "It's a draw, at 4 each."
+  expect session.respond("a").lines().last() == "It's a draw, at 4 each."
 }
 
 test "the computer takes its own turns, and no others" {
@@ -58,15 +65,15 @@ test "the computer takes its own turns, and no others" {
 test "a peek shows the board that the move would give, and changes nothing" {
   move = each("b", "shift d 2 2")
   var session = Session(square())
-  peeked = session.respond("peek {move}")
+  peeked = session.respond("peek {move}").lines()
   expect session == Session(square())
-  expect peeked[2..peeked.size - 1] == session.respond(move)[2..]
+  expect peeked[2..peeked.size - 1] == session.respond(move).lines()[2..]
 }
 
 test "a hint names a move that can be typed, and changes nothing" {
   start = board([('A', 3, 1), ('B', 7, 5), ('n', 7, 1), ('o', 5, 5), ('p', 1, 5)])
   var session = Session(start)
-  expect session.respond("hint") == ["The computer would pull B."]
+  expect session.respond("hint") == :answer(["The computer would pull B."])
   expect session == Session(start)
 }
 
@@ -79,14 +86,14 @@ test "each seat plays at its own level" {
 
 test "a hint is the hard level's move, whoever the rival is" {
   var session = Session(puzzle(), blue: each(Seat.all))
-  expect session.respond("hint") == ["The computer would pull B."]
+  expect session.respond("hint") == :answer(["The computer would pull B."])
 }
 
 test "undo takes back a move, the shift that it cost, and the computer's reply" {
   var session = Session(square(), blue: :easy)
   _ = session.respond(each("b", "shift d 2 2"))
   expect session.play_unasked() is not none
-  expect session.respond("undo")[1] == "Red takes back a move."
+  expect session.respond("undo").lines()[1] == "Red takes back a move."
   expect session == Session(square(), blue: :easy)
 }
 
@@ -98,48 +105,56 @@ test "undo can be repeated, back to the start" {
   }
 
   for expected in reverse earlier {
-    expect session.respond("undo")[2..] == expected.board()
+    expect session.respond("undo").lines()[2..] == expected.board()
     expect session == expected
   }
 
-  expect session.respond("undo") == ["There's no move to take back."]
+  expect session.respond("undo") == :answer(["There's no move to take back."])
 }
 
 test "between two people, undo takes back just the last move, as the help says" {
   var session = Session(square())
   for line in ["c", "n"] { _ = session.respond(line) }
-  expect session.respond("undo")[1] == "Blue takes back a move."
+  expect session.respond("undo").lines()[1] == "Blue takes back a move."
   expect session.history.game == square().after(:pull('C'))
   expect session.respond("help")
+    .lines()
     .has("  undo          take back the last move typed, and any reply by the computer")
 }
 
 test "moves lists the moves that stand, whoever made them, and changes nothing" {
   var session = Session(square(), blue: :easy)
-  expect session.respond("moves") == ["No moves yet."]
+  expect session.respond("moves") == :answer(["No moves yet."])
   for line in ["b", "undo", "shift d 2 2"] {
     _ = session.respond(line)
     _ = session.play_unasked()
   }
 
   before = copy session
-  expect session.respond("moves") == [
+  expect session.respond("moves") == :answer([
     "1. Red shifts D to (2, 2). Red 0, Blue 0.",
     "2. Blue pulls o for 8, and the band snaps onto D p. Red 0, Blue 8.",
-  ]
+  ])
   expect session == before
 }
 
 test "moves lists a pass that wasn't asked for" {
   var session = Session(board([('n', 1, 1), ('o', 2, 1), ('p', 1, 2)]))
   _ = session.play_unasked()
-  expect session.respond("moves") == ["1. Red has nothing to pull, and passes. Red 0, Blue 0."]
+  expect session.respond("moves")
+    == :answer(["1. Red has nothing to pull, and passes. Red 0, Blue 0."])
 }
 
 test "show and help change nothing" {
   var session = Session(square())
-  expect session.respond(each("show", "")) == diagram.draw(square())
-  expect session.respond("help").join("\n") == wording.help
+  expect session.respond(each("show", "")) == :answer(diagram.draw(square()))
+  expect session.respond("help").lines().join("\n") == wording.help
+  expect session == Session(square())
+}
+
+test "a save is left to the caller, and changes nothing" {
+  var session = Session(square())
+  expect session.respond("save My Game") == :save("My Game")
   expect session == Session(square())
 }
 
@@ -200,7 +215,7 @@ test "a session agrees with a plain stack of positions" (
 test "every diagram in a colored session is colored" {
   var session = Session(square(), style: :colored)
   for line in ["show", "peek b", "b", "undo"] {
-    expect session.respond(line).any(printed => printed.contains("\u{1b}[1;91mA"))
+    expect session.respond(line).lines().any(printed => printed.contains("\u{1b}[1;91mA"))
   }
 }
 
@@ -219,7 +234,7 @@ test "a pass counts as typed if its player could have shifted" {
   var history = History(board([('n', 1, 1), ('o', 5, 1), ('p', 1, 5), ('A', 2, 2)]))
   history.play(:pass)
   var session = Session.resume(history, :human, :easy, :plain)
-  expect session.respond("undo")[1] == "Red takes back a move."
+  expect session.respond("undo").lines()[1] == "Red takes back a move."
 }
 
 test "a shift of a held peg, or a peek at one, is refused with the turns that are left" {
@@ -227,7 +242,7 @@ test "a shift of a held peg, or a peek at one, is refused with the turns that ar
   var session = Session(holding(square(), hold))
   _ = session.respond("shift d 2 2")
   before = copy session
-  expect session.respond(each("shift d 3 3", "peek shift d 3 3")) == [reply]
+  expect session.respond(each("shift d 3 3", "peek shift d 3 3")) == :answer([reply])
   expect session == before
 }
 
@@ -241,7 +256,7 @@ test "when every inner peg is held, no shift is offered, and a pass isn't asked 
   _ = session.respond("shift n 7 5")
   expect session.play_unasked() == ["", "Blue has nothing to pull, and passes."]
   expect session.prompt() == "Red to move: pull A B C D."
-  expect session.respond("undo")[1] == "Red takes back a move."
+  expect session.respond("undo").lines()[1] == "Red takes back a move."
   expect session == Session(fenced_in(hold: 2))
 }
 
@@ -249,7 +264,7 @@ test "undo gives back each hold, even one that has run out" {
   var session = Session(holding(square(), 3)), earlier = List<Session>()
   for line in ["shift d 2 2", "shift p 2 4", "a", "o", "d"] {
     earlier.push(session)
-    expect session.respond(line).size > 1
+    expect session.respond(line).lines().size > 1
   }
 
   for expected in reverse earlier {
@@ -265,7 +280,7 @@ test "the computer and a hint would shift this peg straight back, unless it's he
   history.play(:shift('p', Hole { x: 10, y: 2 }))
 
   var person = Session.resume(history, :human, :human, :plain)
-  expect person.respond("hint")[0].contains("shift p") == (hold == 0)
+  expect person.respond("hint").lines()[0].contains("shift p") == (hold == 0)
   var machine = Session.resume(history, :hard, :human, :plain)
   expect machine.play_unasked() is some(lines) and lines[1].contains("shifts p") == (hold == 0)
 }
