@@ -6,8 +6,8 @@ import ./command
 import ./deal { PegCount, deal }
 import ./diagram { Style }
 import ./game { Hold, ShiftCount, max_hold, max_shifts }
-import ./game_file { SavedGame }
-import ./saving { Saver }
+import ./game_file { SavedGame, Unsound }
+import ./saving { SaveError, Saver }
 import ./session { Reply, Seat, Session }
 import ./wording
 
@@ -91,7 +91,7 @@ fn ask(prompt: Str, edit input: io.Reader) -> Text {
 // Obeys `save FILE`, and returns the reply.
 fn save_as(name: Str, session: Session, edit saver: Saver) -> Text {
   saver.save_to(name, file_text(session)) catch e { return wording.save_error(e) }
-  "Saving to {name}."
+  wording.saving_to(name)
 }
 
 // Brings any save up to date, and returns a line only if that fails.
@@ -112,7 +112,7 @@ fn step(edit session: Session, edit input: io.Reader) -> Reply {
 // A finished game has no next move at which to try again, so this asks until it's saved.
 fn insist_on_save(session: Session, edit saver: Saver, edit input: io.Reader) {
   while saver.is_behind {
-    line = ask("The game isn't saved: save FILE, or quit.", edit input)
+    line = ask(wording.save_prompt, edit input)
     order = command.parse(line) catch _ { continue }
     if order is :quit { return }
     if order is :save(name) { Console.print(save_as(name, session, edit saver)) }
@@ -134,15 +134,18 @@ fn play(take session: Session, edit saver: Saver) {
   if session.history.game.is_over() { insist_on_save(session, edit saver, edit input) }
 }
 
-type CannotStart { reason: Text }
-
-fn greeting(source: Str) -> Text { "Pull a Peg, {source}. Type \"help\" for the rules." }
+pub type CannotStart =
+  | unreadable(io.Error)
+  | unsound(name: Text, Unsound)
+  | no_turn_to_retry(name: Text)
+  | no_such_turn(last: Int)
+  | not_saved(SaveError)
 
 fn new_game(options: Options) -> (Session, List<Text>) {
   board = options.board else Random.below(random_boards)
   game = deal(board, options.pegs else 9, options.shifts else 2, options.hold else 0)
   session = Session(game, options.red else :human, options.blue else :normal, output_style())
-  (session, [greeting("board {board}")] + session.board())
+  (session, [wording.dealt_greeting(board)] + session.board())
 }
 
 fn loaded_game(name: Str, options: Options, edit saver: Saver) -> (Session, List<Text>) {
@@ -150,26 +153,21 @@ fn loaded_game(name: Str, options: Options, edit saver: Saver) -> (Session, List
   claim if options.turn is not none { identical(saver, old saver) }
 
   text = (if options.turn is none { saver.load(name) } else { saving.look_at(name) }) catch e {
-    fail CannotStart { reason: e.unquoted() }
+    fail CannotStart.unreadable(e)
   }
 
-  var saved = game_file.decode(text) catch e {
-    fail CannotStart { reason: "{name}: {wording.unsound(e)}" }
-  }
+  var saved = game_file.decode(text) catch e { fail CannotStart.unsound(name, e) }
 
   if options.turn is some(turn) {
     count = saved.history.moves.size
-    if count == 0 {
-      fail CannotStart { reason: "--turn needs a move, and {name} has none" }
-    }
-
-    if turn < 1 or turn > count { fail CannotStart { reason: "--turn must be 1 to {count}" } }
+    if count == 0 { fail CannotStart.no_turn_to_retry(name) }
+    if turn < 1 or turn > count { fail CannotStart.no_such_turn(count) }
     saved.history.rewind(turn - 1)
   }
 
   (red, blue) = (options.red else saved.red, options.blue else saved.blue)
   session = Session.resume(saved.history, red, blue, output_style())
-  (session, [greeting("from {name}")] + session.recap())
+  (session, [wording.loaded_greeting(name)] + session.recap())
 }
 
 // Returns the session, and the lines that open it. The save comes last, so that nothing has been
@@ -181,9 +179,7 @@ fn start(options: Options, edit saver: Saver) -> (Session, List<Text>) {
   }
 
   if options.save is some(file) {
-    saver.save_to(file.text(), file_text(session)) catch e {
-      fail CannotStart { reason: wording.save_error(e) }
-    }
+    saver.save_to(file.text(), file_text(session)) catch e { fail CannotStart.not_saved(e) }
   }
 
   (session, opening)
@@ -193,7 +189,7 @@ fn main() -> u8 {
   options = cli.read<Options>("pull-a-peg") catch e { return cli.report(with_range(e)) }
   var saver = Saver()
   (session, opening) = start(options, edit saver) catch e {
-    return io.report(2, "pull-a-peg: {system.unquoted_line(e.reason)}")
+    return io.report(2, "pull-a-peg: {system.unquoted_line(wording.cannot_start(e))}")
   }
 
   print_lines(opening)

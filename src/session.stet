@@ -158,7 +158,7 @@ fn Session.obey(edit self, order: Command) -> Reply {
   match order {
     :play(move) => :change(@play(move))
     :peek(move) => :answer(@peek(move))
-    :hint => :answer(["The computer would {command.spell(computer.choose(@history.game, :hard))}."])
+    :hint => :answer([wording.hint(computer.choose(@history.game, :hard))])
     :undo => @undo()
     :moves => :answer(wording.move_list(@history))
     :save(name) => :save(name)
@@ -166,17 +166,17 @@ fn Session.obey(edit self, order: Command) -> Reply {
     :help => :answer(wording.help.lines().map(line => "{line}"))
     :quit => {
       @has_quit = true
-      :answer(["The game is left unfinished."])
+      :answer([wording.left_unfinished])
     }
   }
 }
 
 fn Session.peek(self, move: Move) -> List<Text> {
-  var lines: List<Text> = ["", "If you {command.spell(move)}:"]
+  var lines: List<Text> = ["", wording.peek_heading(move)]
   lines.append(
     diagram.draw(@history.game.after(move), swept_from: @history.game.band, style: @style)
   )
-  lines.push("That was only a peek. Type \"show\" for the board as it stands.")
+  lines.push(wording.peek_reminder)
   lines
 }
 
@@ -185,8 +185,8 @@ fn Session.undo(edit self) -> Reply {
     @seat(played.before.turn) == :human and not played.before.must_pass()
   })
 
-  @history.rewind(last_typed else return :answer(["There's no move to take back."]))
-  var lines: List<Text> = ["", "{@history.game.turn.title} takes back a move."]
+  @history.rewind(last_typed else return :answer([wording.nothing_to_undo]))
+  var lines: List<Text> = ["", wording.undo_report(@history.game.turn)]
   lines.append(@board())
   :change(lines)
 }

@@ -1,9 +1,11 @@
-// The sentences that the game says.
+// The sentences that the game says. The panel's labels are drawn with the diagram, and --help and
+// the complaints about a command line are declared with the options.
 import ./command { Mistake }
-import ./game { Game, Move, Peg, Refusal, max_hold, max_shifts }
+import ./game { Color, Game, Move, Peg, Refusal, max_hold, max_shifts }
 import ./game_file { Fault, Unsound }
 import ./grid { Hole, area_text, columns, rows }
 import ./history { History }
+import ./main { CannotStart }
 import ./saving { SaveError }
 
 pub const help = """
@@ -42,6 +44,20 @@ pub const help = """
   as "pull A", each on a line of its own. A to M are Red's, and n to z Blue's.
   For holds, put a line such as "hold 2" straight after the shifts.
   """
+
+pub const peek_reminder = "That was only a peek. Type \"show\" for the board as it stands."
+pub const nothing_to_undo = "There's no move to take back."
+pub const left_unfinished = "The game is left unfinished."
+pub const save_prompt = "The game isn't saved: save FILE, or quit."
+
+pub fn dealt_greeting(board: Int) -> Text { greeting("board {board}") }
+pub fn loaded_greeting(name: Str) -> Text { greeting("from {name}") }
+fn greeting(source: Str) -> Text { "Pull a Peg, {source}. Type \"help\" for the rules." }
+
+pub fn hint(move: Move) -> Text { "The computer would {command.spell(move)}." }
+pub fn peek_heading(move: Move) -> Text { "If you {command.spell(move)}:" }
+pub fn undo_report(color: Color) -> Text { "{color.title} takes back a move." }
+pub fn saving_to(name: Str) -> Text { "Saving to {name}." }
 
 fn peg_list(pegs: [Peg]) -> Text { pegs.map(peg => "{peg.letter}").join(" ") }
 
@@ -122,7 +138,17 @@ pub fn save_error(reason: SaveError) -> Text {
   }
 }
 
-pub fn unsound(reason: Unsound) -> Text {
+pub fn cannot_start(reason: CannotStart) -> Text {
+  match reason {
+    :unreadable(error) => error.unquoted()
+    :unsound(name, why) => "{name}: {unsound(why)}"
+    :no_turn_to_retry(name) => "--turn needs a move, and {name} has none"
+    :no_such_turn(last) => "--turn must be 1 to {last}"
+    :not_saved(why) => save_error(why)
+  }
+}
+
+fn unsound(reason: Unsound) -> Text {
   match reason {
     :bad_line(number, what) => "line {number}: {fault(what)}"
     :ends_early => "The file ends before it has given both seats and the shifts."
