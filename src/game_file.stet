@@ -4,7 +4,7 @@ import ./command { Mistake }
 import ./game { Color, Game, Hold, Move, Peg, Refusal, ShiftCount }
 import ./grid { Hole }
 import ./history { History }
-import ./session { Seat }
+import ./session { Seat, Session }
 
 pub data SavedGame { red: Seat, blue: Seat, history: History }
 
@@ -30,6 +30,10 @@ pub fn encode(saved: SavedGame) -> Text {
   for peg in start.pegs { text.add("peg {peg.letter} {peg.hole.x} {peg.hole.y}\n") }
   for played in saved.history.moves { text.add("{command.spell(played.move)}\n") }
   text
+}
+
+pub fn text_of(session: Session) -> Text {
+  encode(SavedGame { red: session.red, blue: session.blue, history: session.history })
 }
 
 // A line that isn't blank, in small letters. Blank lines count toward its number.

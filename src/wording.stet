@@ -5,7 +5,7 @@ import ./game { Color, Game, Move, Peg, Refusal, max_hold, max_shifts }
 import ./game_file { Fault, Unsound }
 import ./grid { Hole, area_text, columns, rows }
 import ./history { History }
-import ./main { CannotStart }
+import ./opening { CannotStart }
 import ./saving { SaveError }
 
 pub const help = """
