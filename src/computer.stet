@@ -22,6 +22,15 @@ const shortlist_size = 12
 // A move, and the lead that the player who makes it can expect.
 data Choice { move: Move, lead: Halves }
 
+// The best pull or pass, and the best shift if there is one, supposing that only pulls follow.
+data Candidates { plain: Choice, shift: Choice? }
+
+spec fn are_legal(candidates: Candidates, game: Game) -> Bool {
+  game.allows(candidates.plain.move)
+    and candidates.plain.lead.abs() <= area_limit
+    and if candidates.shift is some(shift) { game.allows_a_shift() and game.allows(shift.move) }
+}
+
 // The holes of each color's pegs, a bit for each.
 type Holes = [[u16; rows]; 2]
 
@@ -51,8 +60,9 @@ pub fn choose(game: Game, level: Level) -> Move {
   claim terminates
   claim never panics except ["deep recursion"]
 
-  move = likeliest_move(game, level)
-  if is_sure(game, level) { surest_move(game, preferred: move) } else { move }
+  candidates = best_candidates(game, level)
+  usual = usual_move(game, level, candidates)
+  if is_sure(game, level) { surest_move(game, usual, candidates) } else { usual }
 }
 
 // The last two pegs are never pulled, so a shift and all the pulls now fit in the level's depth.
@@ -64,19 +74,24 @@ fn is_sure(game: Game, level: Level) -> Bool {
   is_endgame(game, level) and game.player(game.turn.rival()).shifts == 0
 }
 
-// The move that looks best, if only pulls follow it.
-fn likeliest_move(game: Game, level: Level) -> Move {
+fn best_candidates(game: Game, level: Level) -> Candidates {
   proved require game.band.area() != 0
-  claim game.allows(result)
+  claim are_legal(result, game)
 
   depth = if is_endgame(game, level) { 2 * game.pegs.size } else { level.depth }
   plain = best_of(game, plain_moves(game), depth)
-  if not game.can_shift() { return plain.move }
-  shifts = if is_endgame(game, level) { all_shifts(game) } else { promising_shifts(game, depth) }
-  shift = best_of(game, shifts, depth)
+  if not game.can_shift() { return Candidates { plain, shift: none } }
+  moves = if is_endgame(game, level) { all_shifts(game) } else { promising_shifts(game, depth) }
+  Candidates { plain, shift: best_of(game, moves, depth) }
+}
 
-  // A shift that's sure to win the game, or to save it, is worth any price.
-  if is_sure(game, level) and shift.lead.sign() > plain.lead.sign() { return shift.move }
+// Goes by the lead alone. Keeping a sure win or draw is left to `surest_move`.
+fn usual_move(game: Game, level: Level, candidates: Candidates) -> Move {
+  proved require are_legal(candidates, game)
+  claim game.allows(result)
+
+  plain = candidates.plain
+  shift = candidates.shift else return plain.move
   if shift.lead > plain.lead + price_of_shift(game, level) { shift.move } else { plain.move }
 }
 

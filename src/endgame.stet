@@ -22,13 +22,23 @@ type Planner {
   favorites: Map<(Color, Int), Move> = Map(),
 }
 
-// Returns `preferred`, unless another move can force a better result than that one can.
-fn surest_move(game: Game, preferred: Move) -> Move {
-  proved require game.band.area() != 0, game.allows(preferred)
+// Keeps any win that can be forced, and failing that any draw. Of the moves that do, it takes:
+// 1. the best shift, whatever its price, if pulls alone give a better result after it than without;
+// 2. or else the usual move;
+// 3. or else the first that the planner finds, which tries pulls before shifts.
+// The planner would keep the result without the first, but often by another move, since it's
+// content to shift later, and cares nothing for the margin.
+fn surest_move(game: Game, usual: Move, candidates: Candidates) -> Move {
+  proved require game.band.area() != 0, game.allows(usual), are_legal(candidates, game)
   claim game.allows(result)
 
+  var best = usual
+  if candidates.shift is some(shift) and shift.lead.sign() > candidates.plain.lead.sign() {
+    best = shift.move
+  }
+
   shifts = min(game.player(game.turn).shifts, planned_shifts)
-  var best = preferred, planner = Planner { color: game.turn }
+  var planner = Planner { color: game.turn }
   for goal in goals {
     if planner.works(game, best, shifts, goal) { continue }
     best = planner.move_that_works(game, shifts, goal) else break
