@@ -17,7 +17,7 @@ type Planner {
   color: Color,
   memory: Map<Prospect, Gain> = Map(),
 
-  // The pull that last worked for a player, with that many pegs left. Most shifts make little
+  // The pull that last served a player's aim, with that many pegs left. Most shifts make little
   // difference, so trying it first halves the time.
   favorites: Map<(Color, Int), Move> = Map(),
 }
@@ -40,8 +40,8 @@ fn surest_move(game: Game, usual: Move, candidates: Candidates) -> Move {
   shifts = min(game.player(game.turn).shifts, planned_shifts)
   var planner = Planner { color: game.turn }
   for goal in goals {
-    if planner.works(game, best, shifts, goal) { continue }
-    best = planner.move_that_works(game, shifts, goal) else break
+    if planner.can_force_after(game, best, shifts, goal) { continue }
+    best = planner.forcing_move(game, shifts, goal) else break
   }
 
   best
@@ -62,47 +62,82 @@ fn Planner.can_force(edit self, game: Game, shifts: Budget, goal: Halves) -> Boo
   if needed <= gain.least { return true }
   if needed > gain.most { return false }
 
-  is_forced = (@move_that_works(game, shifts, goal) is not none) == (game.turn == @color)
+  is_forced = if game.turn == @color {
+    @forcing_move(game, shifts, goal) is not none
+  } else {
+    not @rival_can_spoil(game, shifts, goal)
+  }
+
   if is_forced { gain.least = needed } else { gain.most = needed - 1 }
   @memory[key] = gain
   is_forced
 }
 
-fn Planner.move_that_works(edit self, game: Game, shifts: Budget, goal: Halves) -> Move? {
+// On the planner's own turn, the first move that makes sure of the goal.
+fn Planner.forcing_move(edit self, game: Game, shifts: Budget, goal: Halves) -> Move? {
   proved require game.band.area() != 0, goal.abs() <= area_limit
   claim if result is some(move) { game.allows(move) }
   decreases (game.most_turns_left(), 1)
 
-  stage = (game.turn, game.pegs.size)
-  var moves = plain_moves(game)
-  if @favorites.get(stage) is some(favorite) and moves.find(favorite) is some(at) {
-    moves.swap(0, at)
-  }
-
-  for move in moves {
-    if @works(game, move, shifts, goal) {
-      @favorites[stage] = move
+  for move in @favorite_first(game) {
+    if @can_force_after(game, move, shifts, goal) {
+      @favorites[stage(game)] = move
       return move
     }
   }
 
-  if game.turn != @color or shifts == 0 or not game.can_shift() { return none }
+  if shifts == 0 or not game.can_shift() { return none }
   for move in all_shifts(game) {
-    if @works(game, move, shifts, goal) { return move }
+    if @can_force_after(game, move, shifts, goal) { return move }
   }
 
   none
 }
 
-// Whether the move makes sure of the goal or, if it's the rival's, puts it out of reach.
-fn Planner.works(edit self, game: Game, move: Move, shifts: Budget, goal: Halves) -> Bool {
+// On the rival's turn, whether some pull or pass puts the goal out of reach.
+fn Planner.rival_can_spoil(edit self, game: Game, shifts: Budget, goal: Halves) -> Bool {
+  proved require game.band.area() != 0, goal.abs() <= area_limit
+  decreases (game.most_turns_left(), 1)
+
+  for move in @favorite_first(game) {
+    if not @can_force_after(game, move, shifts, goal) {
+      @favorites[stage(game)] = move
+      return true
+    }
+  }
+
+  false
+}
+
+// Whether the planner's color can still force the goal after this move, whoever makes it.
+fn Planner.can_force_after(
+  edit self,
+  game: Game,
+  move: Move,
+  shifts: Budget,
+  goal: Halves,
+) -> Bool {
   proved require game.band.area() != 0, game.allows(move), goal.abs() <= area_limit
   proved require if move is :shift(_, _) { shifts > 0 }
   decreases (game.most_turns_left(), 0)
 
   left = if move is :shift(_, _) { shifts - 1 } else { shifts }
-  @can_force(after(game, move), left, goal) == (game.turn == @color)
+  @can_force(after(game, move), left, goal)
 }
+
+// The pulls, or else the pass, in the order to try them.
+fn Planner.favorite_first(self, game: Game) -> List<Move> {
+  claim every move in result { game.allows(move) and move is not :shift(_, _) }
+
+  var moves = plain_moves(game)
+  if @favorites.get(stage(game)) is some(favorite) and moves.find(favorite) is some(at) {
+    moves.swap(0, at)
+  }
+
+  moves
+}
+
+fn stage(game: Game) -> (Color, Int) { (game.turn, game.pegs.size) }
 
 fn prospect(game: Game, shifts: Budget) -> Prospect {
   // A hold stops only shifts, so with none to make, it makes no difference.
