@@ -34,8 +34,8 @@ spec fn are_legal(candidates: Candidates, game: Game) -> Bool {
 // The holes of each color's pegs, a bit for each.
 type Holes = [[u16; rows]; 2]
 
-// All that decides how a search goes on: the pegs, whose turn it is, and how many turns are left.
-data Outlook { holes: Holes, turn: Color, depth: Int }
+// All that decides how `search` goes on: the pegs, whose turn it is, and how many turns are left.
+data SearchKey { holes: Holes, turn: Color, depth: Int }
 
 // What's known so far of how much a player can add to their lead.
 data Gain { least: Change = -2 * area_limit, most: Change = 2 * area_limit }
@@ -43,7 +43,7 @@ type Change = Int where -2 * area_limit <= it <= 2 * area_limit
 
 // Where one color has most of the pegs, there's little to prune, and the same pulls come up in
 // every order. Without this, such a board would take hours.
-type Memory = Map<Outlook, Gain>
+type Memory = Map<SearchKey, Gain>
 
 fn holes_of(game: Game) -> Holes {
   var holes = [[u16(0); rows]; 2]
@@ -170,7 +170,7 @@ fn search(game: Game, depth: Int, floor: Halves, ceiling: Halves, edit memory: M
   lead = game.lead(game.turn)
   if depth <= 0 or game.is_over() { return lead }
 
-  key = Outlook { holes: holes_of(game), turn: game.turn, depth }
+  key = SearchKey { holes: holes_of(game), turn: game.turn, depth }
   var gain = memory.get(key) else Gain {}
   if lead + gain.most <= floor { return floor }
   if lead + gain.least >= ceiling { return ceiling }

@@ -145,8 +145,8 @@ fn result_of_pulls(game: Game) -> Int {
   search(game, 100, -1, 1, edit memory).sign()
 }
 
-// The best result of any legal move, if only pulls follow it.
-fn sure_result(game: Game) -> Int {
+// The best result of any legal move, if only pulls follow it. A later shift may force a better one.
+fn result_of_best_move(game: Game) -> Int {
   var best = result_of_pulls(game)
   for peg in game.pegs {
     for hole in all_holes() {
@@ -168,7 +168,7 @@ test "once its rival is out of shifts, hard gives up no sure win or draw in an e
     var game = Game.new(pegs[..pegs_left], shifts: 1)
     if not game.can_shift() { continue }
     game.play(:shift(game.inner_pegs()[0].letter, game.open_holes()[0]))
-    result = sure_result(game)
+    result = result_of_best_move(game)
     next = game.after(choose(game, :hard))
 
     // It passes that result up only for a better one, which a later shift can force.

@@ -9,13 +9,17 @@ type Budget = Int where 0 <= it <= planned_shifts
 const goals: [Halves; 2] = [0, 1]
 
 // All that decides what can be forced from a position. A turn starts at most one hold, so no two
-// have the same number of turns left, and `held` has the number of each one's hole.
-data Prospect { holes: Holes, turn: Color, shifts: u8, held: [u8; max_hold] }
+// have the same number of turns left. `held[0]` is the hole of any peg with one left, and so on.
+data PlannerKey { holes: Holes, turn: Color, shifts: u8, held: [SmallHole?; max_hold] }
+
+// A Hole in two bytes. With whole Holes in its keys, a long search takes over half as much memory
+// again.
+data SmallHole { x: u8, y: u8 }
 
 // A search for what one color can force, against a rival who only pulls or passes.
 type Planner {
   color: Color,
-  memory: Map<Prospect, Gain> = Map(),
+  memory: Map<PlannerKey, Gain> = Map(),
 
   // The pull that last served a player's aim, with that many pegs left. Most shifts make little
   // difference, so trying it first halves the time.
@@ -57,7 +61,7 @@ fn Planner.can_force(edit self, game: Game, shifts: Budget, goal: Halves) -> Boo
   if needed <= -area { return true }
   if needed > area { return false }
 
-  key = prospect(game, shifts)
+  key = planner_key(game, shifts)
   var gain = @memory.get(key) else Gain {}
   if needed <= gain.least { return true }
   if needed > gain.most { return false }
@@ -139,14 +143,14 @@ fn Planner.favorite_first(self, game: Game) -> List<Move> {
 
 fn stage(game: Game) -> (Color, Int) { (game.turn, game.pegs.size) }
 
-fn prospect(game: Game, shifts: Budget) -> Prospect {
+fn planner_key(game: Game, shifts: Budget) -> PlannerKey {
   // A hold stops only shifts, so with none to make, it makes no difference.
-  var held = [u8(0); max_hold]
+  var held: [SmallHole?; max_hold] = [none; max_hold]
   for peg in game.pegs {
     if shifts > 0 and peg.held_for > 0 {
-      held[peg.held_for - 1] = u8(peg.hole.y * columns + peg.hole.x)
+      held[peg.held_for - 1] = SmallHole { x: u8(peg.hole.x), y: u8(peg.hole.y) }
     }
   }
 
-  Prospect { holes: holes_of(game), turn: game.turn, shifts: u8(shifts), held }
+  PlannerKey { holes: holes_of(game), turn: game.turn, shifts: u8(shifts), held }
 }
