@@ -3,15 +3,24 @@ import random
 import ./game { Color, Game, Hold, Move, Peg, max_shifts }
 import ./grid { Hole, all_holes }
 
-// Capital letters are red, and small ones are blue. Each side has one shift.
-pub fn board(pegs: [(Char, Int, Int)]) -> Game {
-  placed = pegs.map(((letter, x, y)) => Peg {
-    letter,
-    color: if letter is 'A'..='Z' { :red } else { :blue },
-    hole: Hole { x, y },
-  })
+const red_letters = "ABCDEFGHIJKLM"
+const blue_letters = "nopqrstuvwxyz"
 
-  Game.new(placed, shifts: 1)
+// Every board here gets its pegs from this, so letters and colors go together as in a real game.
+pub fn lettered_peg(letter: Char, hole: Hole) -> Peg {
+  require (red_letters + blue_letters).char_list().has(letter)
+
+  Peg { letter, color: if letter is 'A'..='Z' { :red } else { :blue }, hole }
+}
+
+// The color's letter at this position, counting from 0.
+pub fn nth_letter(color: Color, index: Int) -> Char {
+  Char(if color == :red { red_letters[index] } else { blue_letters[index] })
+}
+
+// Each side has one shift.
+pub fn board(pegs: [(Char, Int, Int)]) -> Game {
+  Game.new(pegs.map(((letter, x, y)) => lettered_peg(letter, Hole { x, y })), shifts: 1)
 }
 
 //   o . . . B
@@ -32,13 +41,13 @@ pub fn puzzle() -> Game {
   board(red + [('n', 3, 7), ('o', 1, 5), ('p', 2, 3), ('q', 4, 3)])
 }
 
-// Up to 13 pegs, of any mix of colors. Where two share a hole, the first stays.
-pub fn scatter(first: Hole, others: [(Hole, Bool)]) -> Game {
-  var pegs: List<Peg> = [Peg { letter: 'A', color: :red, hole: first }]
+// Makes a board of a test's generated inputs. Unlike a deal, it may have any mix of colors, and no
+// area. It has up to 13 pegs, and where two share a hole, the first stays.
+pub fn any_board(first: Hole, others: [(Hole, Bool)]) -> Game {
+  var pegs: List<Peg> = [lettered_peg('A', first)]
   for (hole, is_red) in others.first_items(12) {
     if pegs.any(peg => peg.hole == hole) { continue }
-    letter = Char(u8(pegs.size) + if is_red { 'A' } else { 'n' })
-    pegs.push(Peg { letter, color: if is_red { :red } else { :blue }, hole })
+    pegs.push(lettered_peg(nth_letter(if is_red { :red } else { :blue }, pegs.size), hole))
   }
 
   Game.new(pegs, shifts: 2)
@@ -55,12 +64,8 @@ pub fn walled(edit rng: random.Rng) -> Game {
   holes.append(rng.sample(behind.filter(hole => not walls.has(hole)), 7))
 
   var pegs = List<Peg>()
-  for index, letter in rng.sample("ABCDEFGHIJKLMnopqrstuvwxyz".char_list(), holes.size) {
-    pegs.push(Peg {
-      letter,
-      color: if letter is 'A'..='Z' { :red } else { :blue },
-      hole: holes[index],
-    })
+  for index, letter in rng.sample((red_letters + blue_letters).char_list(), holes.size) {
+    pegs.push(lettered_peg(letter, holes[index]))
   }
 
   Game.new(pegs, shifts: rng.below(max_shifts + 1))
@@ -85,7 +90,7 @@ pub fn endgame(edit rng: random.Rng, pegs_left: Int, hold: Hold) -> Game {
     var pegs = List<Peg>()
     for index, hole in rng.sample(holes, pegs_left + shifts) {
       color = Color.all[rng.below(2)]
-      pegs.push(Peg { letter: Char('A' + u8(index)), color, hole })
+      pegs.push(lettered_peg(nth_letter(color, index), hole))
     }
 
     var game = Game.new(pegs, shifts, hold)

@@ -1,5 +1,5 @@
 import random
-import ./boards { board, endgame, holding, scatter }
+import ./boards { any_board, board, endgame, holding, lettered_peg, nth_letter }
 import ./deal
 import ./game { Color, Hold }
 import ./grid { Hole, all_holes }
@@ -23,7 +23,7 @@ fn minimax(game: Game, depth: Int) -> Halves {
 type Depth = Int where 1 <= it <= 6
 
 test "pruning never changes the answer" (first: Hole, others: [(Hole, Bool); 9], depth: Depth) {
-  game = scatter(first, others)
+  game = any_board(first, others)
   if game.is_over() { return }
   best = best_of(game, plain_moves(game), depth)
   expect best.lead == minimax(game, depth)
@@ -35,7 +35,8 @@ test "remembering positions never changes the answer, however uneven the colors"
   (red_count, depth) = (each(4..=8), each(5, 16))
   var pegs = deal.scatter(edit rng, 4)
   for index in 0..pegs.size {
-    pegs[index].color = if index < red_count { :red } else { :blue }
+    color: Color = if index < red_count { :red } else { :blue }
+    pegs[index] = lettered_peg(nth_letter(color, index), pegs[index].hole)
   }
 
   game = Game.new(pegs, shifts: 0)
@@ -45,7 +46,7 @@ test "remembering positions never changes the answer, however uneven the colors"
 test "hard soon finds a move when one color has all eleven pegs" {
   corners = [(5, 1), (8, 1), (11, 3), (12, 6), (9, 9), (5, 9), (2, 7), (1, 4), (2, 2), (11, 8)]
   var pegs: List<(Char, Int, Int)> = [('K', 6, 5)]
-  for index, (x, y) in corners { pegs.push((Char('A' + u8(index)), x, y)) }
+  for index, (x, y) in corners { pegs.push((nth_letter(:red, index), x, y)) }
   game = board(pegs)
   expect best_of(game, plain_moves(game), depth: 22).lead == game.starting_area
 }
@@ -55,7 +56,7 @@ test "a board is even just when the best pulls end within the margin" (
   others: [(Hole, Bool); 7],
   depth: Depth,
 ) {
-  game = scatter(first, others)
+  game = any_board(first, others)
   gap = minimax(game, depth).abs()
   expect is_even(game, depth, gap) and is_even(game, depth, gap + 1)
   if gap > 0 { expect not is_even(game, depth, gap - 1) }
@@ -202,7 +203,7 @@ test "every level finishes any game with legal moves" (
   others: [(Hole, Bool); 7],
   level: Level,
 ) {
-  var game = scatter(first, others), turns = 0
+  var game = any_board(first, others), turns = 0
   while not game.is_over() {
     game.play(choose(game, level))
     turns += 1
@@ -216,7 +217,7 @@ test "no level shifts a peg that's held" (
   level: Level,
   hold: Hold,
 ) {
-  var game = holding(scatter(first, others), hold), moves = List<Move>()
+  var game = holding(any_board(first, others), hold), moves = List<Move>()
   while not game.is_over() {
     move = choose(game, level)
     if move is :shift(letter, _) { expect model.held_for(moves, hold, letter) == 0 }

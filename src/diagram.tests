@@ -1,5 +1,5 @@
 import random
-import ./boards { crowded_positions, holding, random_move, scatter, square, walled }
+import ./boards { any_board, crowded_positions, holding, random_move, square, walled }
 import ./game { Hold, Move, ShiftCount }
 import ./grid { Hole, all_holes }
 import ./model
@@ -31,7 +31,7 @@ test "each peg is drawn at its hole, in brackets if it touches" (
   first: Hole,
   others: List<(Hole, Bool)>,
 ) {
-  game = scatter(first, others)
+  game = any_board(first, others)
   lines = draw(game)
   for peg in game.pegs {
     line = lines.first_where(it => it.starts_with("{peg.hole.y} ")) else panic("a row is missing")
@@ -181,16 +181,16 @@ fn expect_real_band(game: Game) {
 }
 
 test "the band that's drawn is the real band" (first: Hole, others: List<(Hole, Bool)>) {
-  expect_real_band(scatter(first, others))
+  expect_real_band(any_board(first, others))
 }
 
 test "a stretch of any slope and length is drawn where it lies" {
   corner = each(Hole { x: 1, y: 1 }, Hole { x: 1, y: 9 })
-  for hole in all_holes() { expect_real_band(scatter(corner, [(hole, false)])) }
+  for hole in all_holes() { expect_real_band(any_board(corner, [(hole, false)])) }
 }
 
 test "the dots are the free holes inside the band" (first: Hole, others: List<(Hole, Bool)>) {
-  game = scatter(first, others)
+  game = any_board(first, others)
   (lines, holes) = (draw(game), game.pegs.map(peg => peg.hole))
   dots = board_spots().filter(spot => mark_at(lines, spot) == '.')
   open = all_holes().filter(hole => model.place(holes, hole) == :inside and not holes.has(hole))
@@ -207,7 +207,7 @@ test "the shading covers what a pull swept, and nothing else" (
   first: Hole,
   others: [(Hole, Bool); 6],
 ) {
-  before = scatter(first, others)
+  before = any_board(first, others)
   for peg in before.pegs {
     after = before.after(:pull(peg.letter)) catch _ { continue }
     lines = draw(after, swept_from: before.band)
@@ -265,7 +265,7 @@ test "no line is wider than 79 characters as a sparse board is cleared" (
   shifts: ShiftCount,
   style: Style,
 ) {
-  var game = Game.new(scatter(first, others).pegs, shifts)
+  var game = Game.new(any_board(first, others).pegs, shifts)
   expect_no_wide_line(game, style)
   while not game.is_over() {
     game.play(

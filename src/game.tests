@@ -1,5 +1,5 @@
 import random
-import ./boards { board, holding, random_move, scatter, square }
+import ./boards { any_board, board, holding, random_move, square }
 import ./model
 
 test "a pull scores what the band sweeps, and exposes the peg behind" {
@@ -39,7 +39,7 @@ test "any game ends, and scores as the model does" (
   others: List<(Hole, Bool)>,
   choices: [u8; 26],
 ) {
-  var game = scatter(first, others)
+  var game = any_board(first, others)
   for choice in choices {
     holes = game.holes()
     mover = game.turn
@@ -83,7 +83,7 @@ test "shifts run out" {
 }
 
 test "the shifts allowed are the model's" (first: Hole, others: [(Hole, Bool); 8], choice: u8) {
-  game = scatter(first, others)
+  game = any_board(first, others)
   holes = game.holes()
   peg = game.pegs[Int(choice) % game.pegs.size]
   is_inner = model.place(holes, peg.hole) == :inside
@@ -103,7 +103,7 @@ test "a pass is forced just when there's no other move" (
   others: [(Hole, Bool); 6],
   choices: [u8; 16],
 ) {
-  var game = scatter(first, others)
+  var game = any_board(first, others)
   for choice in choices {
     if game.is_over() { return }
     var tries = List<Move>()
@@ -172,7 +172,7 @@ test "holds agree with a model that looks back through the moves" (
   hold: Hold,
   seed: Int,
 ) {
-  var rng = random.new(seed), game = holding(scatter(first, others), hold), moves = List<Move>()
+  var rng = random.new(seed), game = holding(any_board(first, others), hold), moves = List<Move>()
   while not game.is_over() {
     var can_shift = false
     for peg in game.pegs {

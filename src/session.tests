@@ -1,4 +1,4 @@
-import ./boards { board, holding, puzzle, scatter, square }
+import ./boards { any_board, board, holding, puzzle, square }
 import ./deal { deal }
 import ./grid { Hole }
 
@@ -184,7 +184,7 @@ test "a session agrees with a plain stack of positions" (
   actions: [Action; 16],
   has_computer: Bool,
 ) {
-  var game = scatter(first, others), stack = List<Game>()
+  var game = any_board(first, others), stack = List<Game>()
   var session = Session(game, blue: if has_computer { :easy } else { :human })
   for action in actions {
     while not session.is_finished() and session.play_unasked() is not none {

@@ -34,14 +34,14 @@ test "holds come back after an undo, and after saving and loading" with scenario
 }
 
 // Blue has nothing to pull, and n is the only inner peg.
-fn fenced_in(hold_line: Str) -> Text {
+fn one_inner_peg_file(hold_line: Str) -> Text {
   "red human\nblue human\nshifts 2\n{hold_line}"
     + "peg A 1 1\npeg B 12 1\npeg C 12 9\npeg D 1 9\npeg E 6 1\npeg n 6 5\n"
 }
 
 test "a file's hold applies in play, and can force a pass" with scenarios {
   with_tool(() => {
-    write_file("own", fenced_in("HOLD  2\n"))
+    write_file("own", one_inner_peg_file("HOLD  2\n"))
     expect run_command("--load own", input: "shift n 7 5\nE\nquit\n")
       == CommandResult { stdout: transcript("held_own_board") }
   })
@@ -50,11 +50,11 @@ test "a file's hold applies in play, and can force a pass" with scenarios {
 test "a file may shift a peg straight back, unless it has a hold" with scenarios {
   moves = "shift n 7 5\nshift n 6 5\n"
   with_tool(() => {
-    write_file("back", fenced_in(each("", "hold 0\n")) + moves)
+    write_file("back", one_inner_peg_file(each("", "hold 0\n")) + moves)
     expect run_command("--load back", input: "quit\n")
       == CommandResult { stdout: transcript("shifted_back") }
 
-    write_file("back", fenced_in("hold 1\n") + moves)
+    write_file("back", one_inner_peg_file("hold 1\n") + moves)
     stderr = "pull-a-peg: back: line 12: Peg n is held for 1 turn.\n"
     expect run_command("--load back") == CommandResult { exit_code: 2, stderr }
   })
@@ -62,10 +62,10 @@ test "a file may shift a peg straight back, unless it has a hold" with scenarios
 
 test "--turn gives back the holds of that turn, and the save keeps its hold" with scenarios {
   with_tool(() => {
-    write_file("a", fenced_in("hold 2\n") + "shift n 7 5\npass\npull E\n")
+    write_file("a", one_inner_peg_file("hold 2\n") + "shift n 7 5\npass\npull E\n")
     run = run_command("--load a --turn 3 --save b", input: "shift n 6 5\n")
     expect run.stdout.contains("   n is held for 1 turn\n")
     expect run.stdout.contains("\nPeg n is held for 1 turn.\n")
-    expect read_file("b") == fenced_in("hold 2\n") + "shift n 7 5\npass\n"
+    expect read_file("b") == one_inner_peg_file("hold 2\n") + "shift n 7 5\npass\n"
   })
 }
