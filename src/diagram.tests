@@ -4,6 +4,23 @@ import ./game { Hold, Move, ShiftCount }
 import ./grid { Hole, all_holes }
 import ./model
 
+// A printed line has the row's number and the board, then a gap, and then the panel.
+const board_width = 49
+const gap = "   "
+
+// What each line of a plain diagram has in its panel, down to the last that has anything.
+fn panel_in(lines: [Text]) -> List<Text> {
+  var right = List<Text>()
+  for line in lines {
+    rest = line[line.first_bytes(board_width).size..]
+    expect rest.is_empty() or rest.starts_with(gap)
+    right.push(rest.trim_prefix(gap))
+  }
+
+  while right.last() == "" { _ = right.pop() }
+  right
+}
+
 test "the diagram shows the band, the pegs and each prize" {
   expect draw(square()).join("\n") == """
     9                                                   In the band: 16 of 16
@@ -81,7 +98,7 @@ test "color adds only escapes, and pegs get their own" {
 
 test "the band has a mark for each slope" {
   game = boards.board([('A', 1, 2), ('B', 8, 1), ('n', 12, 4), ('o', 11, 9), ('p', 3, 8)])
-  expect draw(game).map(line => line.first_bytes(49).trim_end()).join("\n") == """
+  expect draw(game).map(line => line.first_bytes(board_width).trim_end()).join("\n") == """
     9                                   _____-[o]
                         _____-----''''''       |
     8         [p]-'.'''.   .   .   .   .   .   .|
@@ -154,7 +171,7 @@ fn mark_at(lines: [Text], spot: Spot) -> Char { Char(lines[spot.line].get(spot.c
 fn board_spots() -> List<Spot> {
   var spots = List<Spot>()
   for line in 0..17 {
-    for column in 2..49 { spots.push(Spot { column, line }) }
+    for column in 2..board_width { spots.push(Spot { column, line }) }
   }
 
   spots
@@ -231,8 +248,8 @@ test "each side's panel has its own score and shifts, whoever is to move" {
 // it.
 fn listed_pegs(lines: [Text]) -> List<List<Text>> {
   var lists = List<List<Text>>()
-  for line in lines.filter(it => it.size > 49) {
-    words = line[49..].words().map(word => "{word}")
+  for line in panel_in(lines).filter(it => not it.is_empty()) {
+    words = line.words().map(word => "{word}")
     if words[0].size > 1 { continue }  // It isn't about a peg.
     if words.any(word => word[0].is_digit()) { lists.push([]) }
     lists[lists.size - 1].append(words.filter(word => word.size == 1 and word[0].is_letter()))
@@ -277,7 +294,7 @@ test "no line is wider than 79 characters as a sparse board is cleared" (
 
 test "a list goes five to a line, under its first peg" {
   for game in crowded_positions().filter(it => not it.is_over()) {
-    right = draw(game).map(line => line.slice(52, line.size) else "")
+    right = panel_in(draw(game))
     for peg in model.outer(game.pegs) {
       top = right.find_where(line => line.starts_with("  {peg.letter} ")) else panic("no prize")
       exposed = model.exposed(game.pegs, peg)
@@ -305,15 +322,13 @@ test "in color, a long list has the same layout, and each peg keeps its color" {
   }
 }
 
-fn panel_in(lines: [Text]) -> Text {
-  lines.map(line => line.slice(52, line.size) else "").join("\n").trim_end()
-}
-
 test "the panel ends with the held pegs, in alphabetical order and in their colors" {
   var game = Game.new(square().pegs.reversed(), shifts: 1, hold: 2)
   game.play(:shift('p', Hole { x: 2, y: 4 }))
   game.play(:shift('D', Hole { x: 2, y: 2 }))
-  expect panel_in(draw(game)).ends_with("n    4\n\nD is held for 2 turns\np is held for 1 turn")
+  expect panel_in(draw(game))
+    .join("\n")
+    .ends_with("n    4\n\nD is held for 2 turns\np is held for 1 turn")
 
   colored = draw(game, style: :colored).join("\n")
   expect colored.contains("\u{1b}[1;91mD\u{1b}[0m is held")
@@ -325,9 +340,9 @@ test "a held peg is listed on the band too, but not once the game is over" {
   var game = holding(boards.board([('n', 1, 1), ('B', 9, 1), ('p', 1, 9), ('A', 3, 3)]), 4)
   game.play(:shift('A', Hole { x: 2, y: 2 }))
   game.play(:pull('n'))
-  expect panel_in(draw(game)).ends_with("\n\nA is held for 3 turns")
+  expect panel_in(draw(game)).join("\n").ends_with("\n\nA is held for 3 turns")
   game.play(:pull('B'))
-  expect game.is_over() and panel_in(draw(game)).ends_with("(5 shifts left)")
+  expect game.is_over() and panel_in(draw(game)).join("\n").ends_with("(5 shifts left)")
 }
 
 test "a crowded panel lists just the model's holds, within 79 characters" (seed: Int, hold: Hold) {
@@ -342,7 +357,7 @@ test "a crowded panel lists just the model's holds, within 79 characters" (seed:
       }
     }
 
-    right = panel_in(draw(game))
+    right = panel_in(draw(game)).join("\n")
     expect right.count("held") == holds.size
     expect holds.is_empty() or right.ends_with("\n\n" + holds.join("\n"))
     expect_no_wide_line(game, :colored)
