@@ -44,9 +44,7 @@ fn Line.first_word_is(self, word: Str) -> Bool { @text.words().first() == word }
 // A lone letter reads as a pull, but "peg", "pull", "pass" and "shift" begin with these two.
 fn Line.may_be_cut(self) -> Bool { not @has_newline and @text.trim() is "p" | "s" }
 
-fn Line.bad(self, fault: Fault) -> Unsound {
-  :bad_line(@number, if @may_be_cut() { :cut_short } else { fault })
-}
+fn Line.bad(self, fault: Fault) -> Unsound { :bad_line(@number, fault) }
 
 // Fails with the first thing that's wrong, reading from the top.
 pub fn decode(text: Str) -> SavedGame {
@@ -54,6 +52,19 @@ pub fn decode(text: Str) -> SavedGame {
   claim never panics
 
   lines = filled_lines(text)
+  if lines.last() is some(last) and last.may_be_cut() {
+    // A bad line above it comes first. But if the file just lacks something, the cut explains that.
+    _ = read_game(lines[..lines.size - 1]) catch e {
+      if e is :bad_line(_, _) { fail e }
+    }
+
+    fail last.bad(:cut_short)
+  }
+
+  read_game(lines)
+}
+
+fn read_game(lines: [Line]) -> SavedGame {
   red = read_seat(lines.get(0) else fail Unsound.ends_early, :red)
   blue = read_seat(lines.get(1) else fail Unsound.ends_early, :blue)
   shifts = read_shifts(lines.get(2) else fail Unsound.ends_early)
@@ -127,7 +138,6 @@ fn read_peg(line: Line) -> Peg {
 }
 
 fn read_move(line: Line) -> Move {
-  if line.may_be_cut() { fail line.bad(:cut_short) }
   order = command.parse(line.text) catch e {
     fail line.bad(if e is :off_the_board { :off_the_board } else { :not_a_move })
   }
