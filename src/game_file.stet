@@ -1,7 +1,7 @@
 // The text of a saved game: its seats, its starting position and its moves.
 import ./band { wrap }
 import ./command { Mistake }
-import ./game { Color, Game, Hold, Move, Peg, Refusal, ShiftCount }
+import ./game { Color, Game, Move, Peg, Refusal, max_hold, max_shifts }
 import ./grid { Hole }
 import ./history { History }
 import ./session { Seat, Session }
@@ -67,9 +67,11 @@ pub fn decode(text: Str) -> SavedGame {
 fn read_game(lines: [Line]) -> SavedGame {
   red = read_seat(lines.get(0) else fail Unsound.ends_early, :red)
   blue = read_seat(lines.get(1) else fail Unsound.ends_early, :blue)
-  shifts = read_shifts(lines.get(2) else fail Unsound.ends_early)
+  shifts =
+    read_setting(lines.get(2) else fail Unsound.ends_early, "shifts", max_shifts, :not_shifts)
   has_hold = lines.size > 3 and lines[3].first_word_is("hold")
-  (hold, rest) = if has_hold { (read_hold(lines[3]), lines[4..]) } else { (0, lines[3..]) }
+  hold = if has_hold { read_setting(lines[3], "hold", max_hold, :not_a_hold) } else { 0 }
+  rest = if has_hold { lines[4..] } else { lines[3..] }
 
   peg_count = rest.find_where(line => not line.first_word_is("peg")) else rest.size
   pegs = read_pegs(rest[..peg_count])
@@ -103,16 +105,14 @@ fn read_seat(line: Line, color: Color) -> Seat {
   Seat.from_name(name) else fail line.bad(:not_a_seat(color))
 }
 
-fn read_shifts(line: Line) -> ShiftCount {
-  ["shifts", digits] = line.text.words().list() else fail line.bad(:not_shifts)
-  count = digits.to_int() else fail line.bad(:not_shifts)
-  ShiftCount.of(count) else fail line.bad(:not_shifts)
-}
+// Reads a line such as "shifts 2", whose number runs from 0 to `most`.
+fn read_setting(line: Line, name: Str, most: Int, fault: Fault) -> Int {
+  claim if succeeds { 0 <= result <= most }
 
-fn read_hold(line: Line) -> Hold {
-  [_, digits] = line.text.words().list() else fail line.bad(:not_a_hold)
-  turns = digits.to_int() else fail line.bad(:not_a_hold)
-  Hold.of(turns) else fail line.bad(:not_a_hold)
+  [word, digits] = line.text.words().list() else fail line.bad(fault)
+  number = digits.to_int() else fail line.bad(fault)
+  if word != name or number < 0 or number > most { fail line.bad(fault) }
+  number
 }
 
 // Returns them in alphabetical order, as they're dealt, which decides the computer's ties.

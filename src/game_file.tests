@@ -90,7 +90,7 @@ test "pegs that enclose no area are refused" {
   expect decode(text + "pull A\n") fails :bad_line(number, :no_area_to_play_in)
 }
 
-fn random_history(seed: Int, hold: Hold) -> History {
+fn random_history(seed: Int, hold: game.Hold) -> History {
   var rng = random.new(seed)
   crowded = walled(edit rng)
   pegs = crowded.pegs.sorted_by(peg => peg.letter)
@@ -102,7 +102,12 @@ fn random_history(seed: Int, hold: Hold) -> History {
   history
 }
 
-test "a game reads back exactly, after any move" (seed: Int, red: Seat, blue: Seat, hold: Hold) {
+test "a game reads back exactly, after any move" (
+  seed: Int,
+  red: Seat,
+  blue: Seat,
+  hold: game.Hold,
+) {
   saved = SavedGame { red, blue, history: random_history(seed, hold) }
   expect decode(encode(saved)) == saved
 }
