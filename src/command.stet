@@ -1,6 +1,7 @@
 // Reads the lines that a player types.
 import ./game { Move }
 import ./grid { Column, Hole, Row }
+import ./letters
 
 pub type Command = play(Move) | peek(Move) | hint | undo | moves | save(Text) | show | help | quit
 pub type Mistake = not_understood | off_the_board
@@ -42,10 +43,10 @@ fn move_from(words: [Str]) -> Move {
   }
 }
 
-// Returns the letter as the diagram shows it: A to M in capitals, and n to z small.
+// Returns the letter as the diagram shows it, whichever case it was typed in.
 pub fn letter(word: Str) -> Char {
   if word.size != 1 or not word[0].is_letter() { fail Mistake.not_understood }
-  Char(if word[0] <= 'm' { word[0].upper_ascii() } else { word[0] })
+  letters.as_shown(word[0])
 }
 
 pub fn hole(column: Str, row: Str) -> Hole {

@@ -4,6 +4,7 @@ import ./band { wrap }
 import ./computer
 import ./game { Color, Game, Hold, Peg, ShiftCount }
 import ./grid { Hole, all_holes }
+import ./letters
 
 // Each color has half of the alphabet, and it takes three pegs to enclose anything.
 pub type PegCount = Int where 2 <= it <= 13
@@ -39,15 +40,15 @@ pub fn scatter(edit rng: random.Rng, pegs_each: PegCount) -> List<Peg> {
       if index % 2 == 0 { blue.push(hole) } else { red.push(hole) }
     }
 
-    return lettered(red, :red, 'A') + lettered(blue, :blue, 'n')
+    return lettered(red, :red) + lettered(blue, :blue)
   }
 }
 
 // Letters run in reading order, so that a peg is easy to find.
-fn lettered(holes: [Hole], color: Color, first_letter: u8) -> List<Peg> {
+fn lettered(holes: [Hole], color: Color) -> List<Peg> {
   var pegs = List<Peg>()
   for index, hole in holes.sorted_by(it => (-it.y, it.x)) {
-    pegs.push(Peg { letter: Char(first_letter + u8(index)), color, hole })
+    pegs.push(Peg { letter: letters.nth(color, index), color, hole })
   }
 
   pegs

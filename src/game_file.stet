@@ -4,6 +4,7 @@ import ./command { Mistake }
 import ./game { Color, Game, Move, Peg, Refusal, max_hold, max_shifts }
 import ./grid { Hole }
 import ./history { History }
+import ./letters
 import ./session { Seat, Session }
 
 pub data SavedGame { red: Seat, blue: Seat, history: History }
@@ -134,7 +135,7 @@ fn read_peg(line: Line) -> Peg {
     fail line.bad(if e is :off_the_board { :off_the_board } else { :not_a_peg })
   }
 
-  Peg { letter, color: if letter <= 'M' { :red } else { :blue }, hole }
+  Peg { letter, color: letters.owner(name[0]), hole }
 }
 
 fn read_move(line: Line) -> Move {
