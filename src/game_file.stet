@@ -68,8 +68,8 @@ pub fn decode(text: Str) -> SavedGame {
 fn read_game(lines: [Line]) -> SavedGame {
   red = read_seat(lines.get(0) else fail Unsound.ends_early, :red)
   blue = read_seat(lines.get(1) else fail Unsound.ends_early, :blue)
-  shifts =
-    read_setting(lines.get(2) else fail Unsound.ends_early, "shifts", max_shifts, :not_shifts)
+  third = lines.get(2) else fail Unsound.ends_early
+  shifts = read_setting(third, "shifts", max_shifts, :not_shifts)
   has_hold = lines.size > 3 and lines[3].first_word_is("hold")
   hold = if has_hold { read_setting(lines[3], "hold", max_hold, :not_a_hold) } else { 0 }
   rest = if has_hold { lines[4..] } else { lines[3..] }

@@ -1,5 +1,6 @@
 import random
 import ./boards { random_move, square, walled }
+import ./game { Hold }
 
 const square_text = """
   red human
@@ -90,7 +91,7 @@ test "pegs that enclose no area are refused" {
   expect decode(text + "pull A\n") fails :bad_line(number, :no_area_to_play_in)
 }
 
-fn random_history(seed: Int, hold: game.Hold) -> History {
+fn random_history(seed: Int, hold: Hold) -> History {
   var rng = random.new(seed)
   crowded = walled(edit rng)
   pegs = crowded.pegs.sorted_by(peg => peg.letter)
@@ -102,12 +103,7 @@ fn random_history(seed: Int, hold: game.Hold) -> History {
   history
 }
 
-test "a game reads back exactly, after any move" (
-  seed: Int,
-  red: Seat,
-  blue: Seat,
-  hold: game.Hold,
-) {
+test "a game reads back exactly, after any move" (seed: Int, red: Seat, blue: Seat, hold: Hold) {
   saved = SavedGame { red, blue, history: random_history(seed, hold) }
   expect decode(encode(saved)) == saved
 }
