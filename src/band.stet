@@ -26,8 +26,9 @@ pub fn Stretch.touches(self, hole: Hole) -> Bool {
     and (@from.y - hole.y) * (@to.y - hole.y) <= 0
 }
 
-fn Stretch.holds(self, hole: Hole) -> Bool {
-  claim result == is_held(@from, @to, hole)
+// Whether the hole is on the stretch, or on its inner side.
+fn Stretch.wraps(self, hole: Hole) -> Bool {
+  claim result == is_wrapped(@from, @to, hole)
 
   @side(hole) > 0 or @touches(hole)
 }
@@ -137,20 +138,20 @@ fn first_corner(holes: [Hole]) -> Hole {
   corner
 }
 
-// Swings a stretch out from a corner until it holds every hole.
+// Swings a stretch out from a corner until it wraps every hole.
 fn next_corner(holes: [Hole], from: Hole, heading: ProofOnly<Step>) -> Hole {
   proved require heading.x != 0 or heading.y != 0
   proved require holes.has(from), every hole in holes { is_in_view(heading, from, hole) }
   claim holes.has(result)
-  claim every hole in holes { is_held(from, result, hole) }
+  claim every hole in holes { is_wrapped(from, result, hole) }
 
   var to = from
   for index, hole in holes {
     // A swing never lets go of a hole that it has passed.
-    invariant every earlier in holes[..index] { is_held(from, to, earlier) }
+    invariant every earlier in holes[..index] { is_wrapped(from, to, earlier) }
 
-    if not Stretch { from, to }.holds(hole) {
-      prove every earlier in holes[..index] { is_held(from, hole, earlier) } by {
+    if not Stretch { from, to }.wraps(hole) {
+      prove every earlier in holes[..index] { is_wrapped(from, hole, earlier) } by {
         swing_loses_nothing(heading, from, to, hole, earlier)
       }
 

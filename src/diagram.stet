@@ -158,9 +158,9 @@ fn prize_lines(game: Game, peg: Peg, style: Style) -> List<Text> {
 
 fn side_panel(game: Game, color: Color, style: Style) -> List<Text> {
   player = game.player(color)
-  shifts = player.shifts.with_noun("shift", "shifts")
+  allowance = player.shifts.with_noun("shift", "shifts")
   title = style.paint(color.title, ink_of(color))
-  var lines: List<Text> = ["{title}: {area_text(player.score)}  ({shifts} left)"]
+  var lines: List<Text> = ["{title}: {area_text(player.score)}  ({allowance} left)"]
   if game.is_over() { return lines }
   outer = game.outer_pegs(color)
   if outer.is_empty() { lines.push("  nothing to pull") }

@@ -64,14 +64,15 @@ pub proof fn moves_settle_the_game(a: History, b: History, count: Int) {
 // turns.
 pub proof fn shifts_stick(history: History, letter: Char, first: Int, second: Int) {
   require 0 <= first < second < history.moves.size
-  require shifts(history.moves[first].move, letter), shifts(history.moves[second].move, letter)
+  require is_shift_of(history.moves[first].move, letter),
+    is_shift_of(history.moves[second].move, letter)
   claim second - first > history.position(0).hold
 
   hold_never_changes(history, first)
   hold_lasts(history, letter, first, second)
 }
 
-spec fn shifts(move: Move, letter: Char) -> Bool { move is :shift(peg, _) and peg == letter }
+spec fn is_shift_of(move: Move, letter: Char) -> Bool { move is :shift(peg, _) and peg == letter }
 
 proof fn hold_never_changes(history: History, count: Int) {
   require 0 <= count <= history.moves.size
@@ -81,7 +82,8 @@ proof fn hold_never_changes(history: History, count: Int) {
 }
 
 proof fn hold_lasts(history: History, letter: Char, shifted: Int, count: Int) {
-  require 0 <= shifted < count <= history.moves.size, shifts(history.moves[shifted].move, letter)
+  require 0 <= shifted < count <= history.moves.size,
+    is_shift_of(history.moves[shifted].move, letter)
   claim history.position(count).hold == history.position(shifted).hold
   claim every peg in history.position(count).pegs {
     if peg.letter == letter {
@@ -96,7 +98,7 @@ proof fn hold_lasts(history: History, letter: Char, shifted: Int, count: Int) {
 proof fn holds_run_down(played: Played, next: Game) {
   require leads_to(played, next)
   claim every later in next.pegs {
-    if shifts(played.move, later.letter) {
+    if is_shift_of(played.move, later.letter) {
       later.held_for == next.hold
     } else {
       any peg in played.before.pegs {

@@ -49,7 +49,7 @@ pub fn Saver.save_to(edit self, name: Str, text: Str) {
 
   // A failed save changes nothing, unless it went to the run's own file and left its text there.
   claim if fails and not identical(self, old self) {
-    Snapshot.replace_if_unchanged called and holds returned true
+    Snapshot.replace_if_unchanged called and has_text returned true
   }
 
   if @own.has(name) { @replace_file(name, text) } else { create_file(name, text) }
@@ -82,7 +82,7 @@ fn Saver.replace_file(edit self, name: Str, text: Str) {
   if found.bytes is some(bytes) and bytes != @own[name] { fail SaveError.has_changed(name) }
   found.replace_if_unchanged(path_of(name), text) catch e {
     // A save can fail after its file is in place, and that mustn't pass for someone else's work.
-    if e.reason is not :changed and holds(name, text) { @own[name] = text.bytes }
+    if e.reason is not :changed and has_text(name, text) { @own[name] = text.bytes }
     fail replace_error(name, e)
   }
 }
@@ -101,7 +101,7 @@ fn replace_error(name: Str, error: io.Error) -> SaveError {
 }
 
 // False if the file can't be read, since it's then not known to be this run's.
-fn holds(name: Str, text: Str) -> Bool {
+fn has_text(name: Str, text: Str) -> Bool {
   (io.read(path_of(name), max_bytes: text.size) catch _ { return false }) == text.bytes
 }
 

@@ -48,7 +48,7 @@ proof fn stretch_is_straight(line: Stretch, holes: [Hole]) {
 }
 
 // Why no side is left out. Take the corner that lies furthest out across a side. Its two
-// stretches hold every hole, so no hole lies further out, and that corner is the side's own end.
+// stretches wrap every hole, so no hole lies further out, and that corner is the side's own end.
 
 // Whether a is at least as far to the right of the heading as b, and in a tie, as far along it.
 spec fn is_further(heading: Step, a: Hole, b: Hole) -> Bool {
@@ -73,7 +73,7 @@ spec fn furthest(path: [Stretch], heading: Step) -> Int {
 
 spec fn opposite(a: Step) -> Step { Step { x: -a.x, y: -a.y } }
 
-// A corner whose stretches both lead rightward holds nothing to its left.
+// A corner whose stretches both lead rightward wraps nothing to its left.
 proof fn wedge_is_rightward(back: Step, on: Step, a: Step) {
   require is_rightward(back), is_rightward(on), is_rightward(opposite(a))
   require cross(on, back) >= 0,
@@ -94,17 +94,17 @@ proof fn furthest_corner_is_furthest(
   require heading.x != 0 or heading.y != 0
   require is_further(heading, corner, before), is_further(heading, corner, after)
   require is_in_view(heading, hole, corner)
-  require is_held(corner, after, before),
-    is_held(before, corner, hole),
-    is_held(corner, after, hole)
+  require is_wrapped(corner, after, before),
+    is_wrapped(before, corner, hole),
+    is_wrapped(corner, after, hole)
   claim hole == corner
 
   spec back = step(corner, before)
   spec on = step(corner, after)
   spec a = step(corner, hole)
   spec scale = dot(heading, heading)
-  held_is_covered(corner, after, hole)
-  held_is_covered(corner, before, hole)
+  wrapped_is_covered(corner, after, hole)
+  wrapped_is_covered(corner, before, hole)
   turning_keeps_covers(heading, on, a)
   prove scale > 0
   prove cross(turned(heading, on), turned(heading, back)) == scale * cross(on, back)

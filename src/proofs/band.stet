@@ -8,7 +8,7 @@ spec fn step(from: Hole, to: Hole) -> Step { Step { x: to.x - from.x, y: to.y - 
 spec fn cross(a: Step, b: Step) -> Int { a.x * b.y - a.y * b.x }
 spec fn dot(a: Step, b: Step) -> Int { a.x * b.x + a.y * b.y }
 
-spec fn is_held(from: Hole, to: Hole, hole: Hole) -> Bool {
+spec fn is_wrapped(from: Hole, to: Hole, hole: Hole) -> Bool {
   is_left_of(Stretch { from, to }, hole) or is_on(Stretch { from, to }, hole)
 }
 
@@ -17,18 +17,18 @@ spec fn is_behind_or_left(heading: Step, a: Step) -> Bool {
   cross(heading, a) > 0 or (cross(heading, a) == 0 and dot(heading, a) <= 0)
 }
 
-// Holds of every hole when the band arrives at a corner with this heading.
+// True of every hole when the band arrives at a corner with this heading.
 spec fn is_in_view(heading: Step, corner: Hole, hole: Hole) -> Bool {
   is_behind_or_left(heading, step(corner, hole))
 }
 
-// `is_held`, for steps from the corner.
+// `is_wrapped`, for steps from the corner.
 spec fn covers(a: Step, b: Step) -> Bool {
   cross(a, b) > 0 or (cross(a, b) == 0 and dot(b, b) <= dot(a, b))
 }
 
 proof fn stays_in_view(from: Hole, to: Hole, hole: Hole) {
-  require is_held(from, to, hole)
+  require is_wrapped(from, to, hole)
   claim is_in_view(step(from, to), to, hole)
 }
 
@@ -47,8 +47,8 @@ proof fn covers_in_line(a: Step, b: Step) {
   prove (past_x + past_y <= 0) == (past_x <= 0 and past_y <= 0)
 }
 
-proof fn held_is_covered(from: Hole, to: Hole, hole: Hole) {
-  claim is_held(from, to, hole) == covers(step(from, to), step(from, hole))
+proof fn wrapped_is_covered(from: Hole, to: Hole, hole: Hole) {
+  claim is_wrapped(from, to, hole) == covers(step(from, to), step(from, hole))
 
   if bend(from, to, hole) == 0 { covers_in_line(step(from, to), step(from, hole)) }
 }
@@ -90,13 +90,13 @@ proof fn swing_loses_nothing(heading: Step, from: Hole, to: Hole, further: Hole,
   require is_in_view(heading, from, to),
     is_in_view(heading, from, further),
     is_in_view(heading, from, hole)
-  require is_held(from, to, hole), not is_held(from, to, further)
-  claim is_held(from, further, hole)
+  require is_wrapped(from, to, hole), not is_wrapped(from, to, further)
+  claim is_wrapped(from, further, hole)
 
   spec a = step(from, to)
   spec b = step(from, further)
   spec c = step(from, hole)
-  held_is_covered(from, to, further)
+  wrapped_is_covered(from, to, further)
   turning_keeps_covers(heading, b, c)
   covers_is_transitive(turned(heading, a), turned(heading, b), turned(heading, c))
 }

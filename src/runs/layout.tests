@@ -37,8 +37,8 @@ test "the last prize's list runs on too" with scenarios {
 }
 
 test "shifts lengthen a list to ten and eleven, in a peek too" with scenarios {
-  shifts = "shift u 5 2\nshift v 6 2\nshift s 9 2\nshift G 3 3\n"
-  typed = shifts + "peek shift H 3 5\nshift H 3 5\npull z\n"
+  moves = "shift u 5 2\nshift v 6 2\nshift s 9 2\nshift G 3 3\n"
+  typed = moves + "peek shift H 3 5\nshift H 3 5\npull z\n"
   with_tool(() => {
     run = run_command("--board 335 --pegs 13 --shifts 5 --blue human", input: typed)
     expect run.exit_code == 0
