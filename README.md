@@ -1,8 +1,14 @@
 # Pull a Peg
 
-A capture game for the terminal. A rubber band surrounds red pegs (capital letters) and blue ones (small letters). On your turn, pull one of yours that the band touches, and score the area that it sweeps as it snaps in. Or spend one of your two shifts to move an inner peg, of either color, to any dot. When no area is left, the higher score wins.
+Pull a Peg is a capture game for the terminal, which you play against the computer or a friend. A rubber band surrounds red pegs and blue ones. On your turn you pull one of yours that the band touches, and score the area that it sweeps as it snaps in. A big snap may expose just the pegs that your rival needs. When no area is left, the higher score wins, and equal scores draw.
+
+## Your first game
+
+Run `stet build` in this folder, which writes the program to tmp/main. Then run `tmp/main --board 11`. You play Red and move first, and the computer plays Blue. In this example, the player types `pull H` at the first prompt and `quit` at the second.
 
 ```
+$ tmp/main --board 11
+Pull a Peg, board 11. Type "help" for the rules.
 9         [n]-----[A]-____                          In the band: 57 of 57
       _-''                '''''-----____
 8 [o]' .   .   .   .   .   .   .   .   .'''.'-[p]   Red: 0  (2 shifts left)
@@ -22,114 +28,129 @@ A capture game for the terminal. A rubber band surrounds red pegs (capital lette
 1
    1   2   3   4   5   6   7   8   9  10  11  12
 Red to move: pull A C H I, or shift.
+pull H
+
+Red pulls H for 6, and the band snaps onto F.
+9         [n]-----[A]-____                          In the band: 51 of 57
+      _-''                '''''-----____
+8 [o]' .   .   .   .   .   .   .   .   .'''.'-[p]   Red: 6  (2 shifts left)
+   |                                           |      A    1
+7 [q]  .   .   .   .   r   .   .   .   s   .   |      C    2  exposes D u
+    \                                          |      F    2  exposes D G
+6    \ .   .   .   B   .   .   t   .   .   u  [C]     I    3  exposes G v
+       \                                   _-'
+5       \  .   .   .   .   .   .   .   D_-'::       Blue: 0  (2 shifts left)
+         \                           _-':::           n    1
+4         \.   .   E   .   .   . _[F]:::::            o    1
+           \                __-''::::::::             p  6.5  exposes s
+3            \ v   .   G_-'':::::::::::               q  1.5
+              \   __-''::::
+2             [I]'
+
+1
+   1   2   3   4   5   6   7   8   9  10  11  12
+
+Blue pulls p for 6.5, and the band snaps onto s.
+9         [n]-----[A]_                              In the band: 44.5 of 57
+      _-''            ''-__::::::
+8 [o]' .   .   .   .   .   .'-__:::::::::::::::     Red: 6  (2 shifts left)
+   |                            ''-__::::::::::       A    2
+7 [q]  .   .   .   .   r   .   .   . '[s]::::::       C  1.5  exposes D u
+    \                                    ''-_::       F    2  exposes D G
+6    \ .   .   .   B   .   .   t   .   .   u '[C]     I    3  exposes G v
+       \                                   _-'
+5       \  .   .   .   .   .   .   .   D_-'         Blue: 6.5  (2 shifts left)
+         \                           _-'              n    1
+4         \.   .   E   .   .   . _[F]                 o    1
+           \                __-''                     q  1.5
+3            \ v   .   G_-''                          s  0.5
+              \   __-''
+2             [I]'
+
+1
+   1   2   3   4   5   6   7   8   9  10  11  12
+Red to move: pull A C F I, or shift.
+quit
+The game is left unfinished.
 ```
 
-## Playing
+Red has the capital letters, and Blue has the small ones. Pegs in brackets touch the band, and the panel gives the prize for each, with the pegs that its pull would expose. A point is the area of one square between the holes, and colons shade what has just been swept.
 
-Build it with `stet build`, and then:
-
-    tmp/main                          # you're Red, against the computer
-    tmp/main --board 11               # the board above
-    tmp/main --blue human             # two people
-    tmp/main --red hard --blue human  # the computer moves first
-    tmp/main --pegs 13 --shifts 3     # more pegs and shifts for each side
-    tmp/main --hold 2                 # a shifted peg is held for two turns
-    tmp/main --save game.txt          # keep the game saved as it goes
-    tmp/main --load game.txt          # resume it
-
-`--pegs` takes 2 to 13, and is 9 by default. Boards with more than 9 pegs a side can be lopsided, since the deal checks only their first 10 turns. `--shifts` takes 0 to 5, and is 2 by default.
-
-Each color is played by `human`, or by the computer at `easy` (takes the biggest prize), `normal` (looks 4 turns ahead) or `hard` (10 turns, and to the end of the game once 11 pegs are left). A hint is `hard`'s move.
-
-With 11 pegs or fewer, and a rival who has no shifts left, `hard` and `hint` keep any win that can be forced with up to two of their remaining shifts, on any turns, respecting holds. Failing that, they keep any such draw. So does `normal`, with 5 pegs or fewer. A reply on a dealt board takes five seconds at most. Outside those limits a hint is no promise: no level foresees its rival's shifts, or plans a third of its own.
+In place of a pull, you can spend one of your two shifts to move an inner peg, of either color, to any dot. You can pass only if you have nothing to pull.
 
 | Type | To |
 |-|-|
 | `pull H`, or just `h` | pull a peg |
 | `shift F 9 5` | move an inner peg to column 9, row 5 |
-| `pass` | give up your turn, if you have nothing to pull |
+| `pass` | give up your turn |
 | `peek H`, `peek shift F 9 5` | see the board that a move would leave |
+| `hint` | ask what the computer would play at its hard level |
+| `undo` | take back the last move that was typed, and any reply |
 | `moves` | list the moves that stand, with the scores after each |
-| `save game.txt` | save the game, now and after every move and undo |
-| `hint`, `undo`, `show`, `help`, `quit` | do what they say |
+| `save FILE` | save the game, now and after every move and undo |
+| `show`, `help`, `quit` | draw the board, read the rules, or leave |
 
-## Holding a shifted peg
+These options set up other games.
 
-`--hold N` makes shifts stick for a while. It takes 0 to 4, and is 0 by default. A peg that's shifted is then held for the next N turns, counting both players' turns, passes included. While the game lasts, the panel ends with the held pegs:
+| Option | What it does |
+|-|-|
+| `--red`, `--blue` | Each takes `human`, `easy`, `normal` or `hard`. By default, Red is `human` and Blue is `normal`. |
+| `--board N` | It deals that board, in place of a random one. |
+| `--pegs N` | Each side gets 2 to 13 pegs, or 9 by default. |
+| `--shifts N` | Each side gets 0 to 5 shifts, or 2 by default. |
+| `--hold N` | Nobody can shift a peg again for 0 to 4 turns, or 0 by default. |
+| `--save FILE` | It saves the game from the start. |
+| `--load FILE` | It resumes a saved game. Add `--turn N` to retry from just before move N. |
 
-    F is held for 2 turns
-    r is held for 1 turn
+## What's proved, and what's only tested
 
-The count includes the turn now being played. Nobody can shift a held peg, and trying it, or peeking at it, gives `Peg F is held for 2 turns.`, unless there's another reason to refuse the move. If every inner peg is held, the prompt offers no shift, and a player with nothing to pull passes unasked.
+The compiler proves these rules for every position.
+- **The band** is the convex hull of the remaining pegs, and no two pegs share a hole or a letter. Its area is exact, and the game is over just when the pegs are all in line.
+- **You can pull** exactly those pegs of yours that the band touches, straight stretches included. You can pass exactly when there are none, and your rival then has a pull.
+- **A pull scores** the area that the band loses, and removes only that peg. No score is negative, and both scores plus the area still enclosed equal the starting area.
+- **The prize** that's worked out for a peg is what pulling it now scores. The pegs that it exposes are just those that the band would newly touch.
+- **A shift** can move any inner peg that isn't held to any free hole strictly inside the band, and nothing else. It costs one shift, and changes neither the band nor the scores. Neither side ever has more than five.
+- **A hold** lasts exactly its number of turns. Nobody can shift a held peg, though its owner can pull it.
+- **Every game ends,** within two turns for each peg and each shift, plus one, not counting turns that are taken back. Until then there's always a legal move, and the computer finds one. It passes for you only when you have no other move.
+- **Only a legal move or an undo changes the game,** and only `quit` abandons it. `undo` restores the position before the last move that was typed.
+- **Nothing crashes or hangs** while the game works out its reply to a line, plays a turn or makes sense of a file's text. That doesn't cover reading or writing the file itself.
+- **Loaded moves are legal.** Each line that's read as a move is played in order, or the file is refused. The same start and moves always give the same position.
+- **A save replaces a file only** if it has just been found to contain exactly what this run last loaded or saved by that name. Loading with `--turn` gives no right to replace anything.
 
-A hold doesn't stop a pull. If the band snaps onto a held peg, its owner can pull it like any other.
+The rest is only tested.
+- **What you type and what you see** is tested, including the options, the messages, the diagram and its width of 79 characters, the naming of the winner and the exit code. So is starting with the game that you asked for. The diagram is compared with a slow model, and test/referee.py checks whole games by rules and geometry of its own.
+- **Saving** the right text to the right file at the right time is tested, as is loading it back. The tests cut saves at every byte, simulate kills, power cuts and failing disks, and have other runs and people change the files.
+- **The deal** is tested to end, to share the pegs evenly and to check their balance.
+- **How well the computer plays** is tested against plain searches, and its levels against each other. That it keeps a sure win or draw is tested on random endgames, with two shifts up to 8 pegs and with one up to 11. Its speed is tested on the slowest endgame that could be found.
 
-## Saving and loading
+The proofs take the cross product as the area of a triangle, and take it as known that such triangles tile a convex shape. Tests compare the total with Pick's theorem. The proofs also assume that memory lasts, and that the stack has room for a search 22 turns deep. They rely on what the standard library claims, including an unproved claim about its sort, and on its replacing a file whole and never creating one over another.
 
-`save FILE` writes the game, and then silently rewrites the file after every move and undo. FILE is the rest of the line, and keeps its case. A later `save` switches files, and `--save FILE` saves from the start. An existing file is refused, unless this run loaded or saved it by that very name. If a write fails, the game says so and goes on, and the next move or undo tries again. A save that fails or is interrupted leaves the last one whole. An interrupted one may leave a hidden temporary file beside it.
+## Finer points
 
-A save replaces a file only if it still holds exactly what this run last loaded from it or saved to it. Otherwise you get `g has changed, and wasn't saved over.`, play goes on, and the next move or undo checks again. A file that's gone is written anew. Runs of this game on one machine take turns to save, so they can't overwrite each other. But if another program changes the file in the instant between the last check and the replacement, its change is lost.
+### Boards can be lopsided
+The deal looks for an even board, but it checks only the first 10 turns of one with more than 9 pegs a side, so those can be lopsided. Small boards can be too. On `--board 211 --pegs 2`, `pull B` takes all 3 points before Blue has a turn.
 
-If the last move's save fails or is refused, the game asks `The game isn't saved: save FILE, or quit.` until a `save` works, you quit or the input ends. A run exits with 1, finished or not, if its latest rewrite failed or was refused with no good save since.
+### The computer
+The `easy` level takes the biggest prize, and `normal` looks 4 turns ahead. `hard` looks 10 turns ahead, and to the end of the game once 11 pegs are left.
 
-`--load FILE` lists the moves, draws the board and plays on, or gives the result of a finished game. Loading alone saves nothing.
+With 11 pegs or fewer, and a rival who has no shifts left, `hard` and `hint` keep any win that up to two of their shifts can force, on any turns. Failing that, they keep any such draw. So does `normal`, with 5 pegs or fewer. Outside those limits a hint is no promise, since no level foresees its rival's shifts or plans a third of its own.
 
-    tmp/main --load game.txt --save game.txt  # resume, and go on saving
-    tmp/main --load game.txt --turn 7         # retry from just before move 7
-    tmp/main --load game.txt --blue hard      # change who plays a color
+A reply on a dealt board takes five seconds at most. On a board of your own with all 26 pegs on the band, `hard` can take several seconds.
 
-`--turn` takes 1 to the number of moves, and drops that move and the later ones. The file keeps them: `--save` and `save` refuse it as they would any existing file, so save a retry under a new name. `undo` reaches back into loaded moves: one counts as typed if a person now plays its color, unless it was a pass with no other choice.
+### Holds
+With `--hold N`, a shifted peg is held for the next N turns, counting both players' turns and passes. The panel lists the held pegs, with the turns that each has left, including the current one. A hold stops only shifts, so if the band snaps onto a held peg, its owner can pull it.
 
-You can write a file yourself, to set out your own board:
+### Saving
+A later `save` switches files. A save refuses an existing file unless this run loaded or saved it by that very name, and it hasn't changed since. Runs of this game on one machine can't overwrite each other, but another program's change is lost if it comes in the instant between the last check and the replacement.
 
-    red human
-    blue easy
-    shifts 2
-    peg A 5 9
-    peg B 11 2
-    peg n 3 4
-    pull A
+If a save fails or is refused, the game says so and goes on. The last good save stays whole, though an interrupted one may leave a hidden temporary file beside it. If the last move can't be saved, you're asked to save elsewhere or quit. A run that ends with its save out of date exits with 1.
 
-The first three lines give the seats, and each side's starting shifts. A line such as `hold 2`, from 0 to 4, may come straight after them. Without it the hold is 0, and a save leaves it out if it's 0. The starting pegs follow in any order, with column and row. A to M are Red's, and n to z are Blue's. Any pegs that enclose some area will do, however uneven the colors. Then comes every move, passes included, as you'd type it. Case, extra spaces, blank lines and carriage returns are ignored. With all 26 pegs on the band, `hard` can take several seconds over a move.
+### Loading
+`--load` lists the moves and plays on, or gives the result of a finished game. It keeps the file's seats unless you give `--red` or `--blue`, and `undo` reaches back into the loaded moves. Loading alone saves nothing, so add `--save` with the same name to go on saving. You can't combine `--load` with `--board`, `--pegs`, `--shifts` or `--hold`.
 
-The last line needs no newline, unless it's just `p` or `s`. That's a bad line, since the file may be cut short in the middle of a word. A cut between lines can't be noticed: the file loads as an earlier turn, or as a board with fewer pegs.
+`--turn` needs `--load`, and takes 1 to the number of moves. The file keeps the moves that it drops, so you have to save a retry under a new name.
 
-The program explains itself on standard error, changes no file and exits with 2 if:
-- the file has a bad line, a repeated letter or hole, an illegal move or a move after the end, even one that `--turn` would drop. It names the first such line.
-- the file can't be read, ends within its first three lines, or has pegs that enclose no area.
-- `--save` is refused, or fails.
-- `--board`, `--pegs`, `--shifts` or `--hold` comes with `--load`, or `--turn` is out of range or comes without it.
+### A board of your own
+You can write a file yourself. Its first three lines give the seats and each side's shifts, as in `red human`, `blue easy` and `shifts 2`. A line such as `hold 2` may come straight after them. The pegs follow in any order, each with its column from 1 to 12 and its row from 1 to 9, as in `peg A 5 9`. A to M are Red's, and n to z are Blue's. Any pegs that enclose some area will do, however uneven the colors. Then comes every move, passes included, as you'd type it.
 
-## What's proved, and what's tested
-
-Proved, for every position:
-- **The band** is the convex hull of the remaining pegs: it has each side of the hull once, and nothing else. No two pegs share a hole or a letter.
-- **Areas are exact.** Join any peg to each side of the band, and the triangles add up to the band's area, in whole half squares. It's zero just when the pegs are all in line, and that's when the game is over.
-- **Pulls and passes.** While area remains, you can pull exactly those pegs of yours that the band touches, straight stretches included. You can pass exactly when there are none, and your rival then has a pull.
-- **Scores.** A pull removes only that peg, and scores the area that the band loses. That equals the triangles between the peg and the new band. No score is negative. Both scores plus the area still enclosed equal the starting area.
-- **Prizes.** The prize worked out for a peg, yours or your rival's, is the area that the band would sweep without it, and is what pulling it now scores. The pegs that it exposes are just those that the band would newly touch.
-- **Shifts.** While area remains and you have a shift left, you can move any inner peg that isn't held to any free hole strictly inside the band, and make no other shift. It costs one shift, changes neither the band nor the scores, and moves no other peg. Neither side ever has more than five shifts, since their type allows no more.
-- **Holds.** A shift holds its peg for exactly N turns, and every move takes one turn off each other hold. Nobody can shift a held peg, whether the move is typed, loaded or the computer's. Its owner can still pull it, if the band touches it. With N at 0, no peg is ever held.
-- **Every game ends.** Until then there's always a legal move, and a game can't last more than two turns for each peg and each shift, plus one. Turns that are taken back don't count.
-- **Commands.** Each move that's played is added to the game's list of moves. A refused move changes nothing, and nor do `peek`, `hint`, `moves`, `show`, `help` or a line that isn't a command. No command or turn changes who plays which color, and none but `quit` abandons the game. This leaves out `save`: that it doesn't change the game is only tested.
-- **Undo.** Until the game is over, `undo` restores the position before the last move that was typed, with its holds. It drops that move and the later ones from the list. It can be repeated while any typed move is left, loaded ones included.
-- **The computer** always finds a legal move, for itself or for a hint. It passes for you only when passing is your one legal move.
-- **No crash or hang in play.** Answering any typed line but a `save`, or playing an unasked turn, ends without a panic. That includes drawing the diagram and the prompt, but not writing the file.
-- **Loaded moves are legal.** In any game, loaded or not, each move was legal in its turn and gave the next position. Each line that's read as a move is played, in order, or the file is refused. The same start and moves always give the same pegs, holds, scores, shifts and turn. Making sense of any text ends without a panic.
-- **What a save may replace.** A save replaces a file only if it was just found to hold exactly what this run last loaded or saved by that name. Otherwise it can only create a new file. Loading with `--turn` gives no right to replace anything. A save that's refused or fails doesn't change which file is kept up to date.
-
-Where the proofs stop:
-- They take the cross product as the area of one triangle, and take it as known that those triangles tile a convex shape. Tests compare the total with a count of holes, by Pick's theorem.
-- They're about positions, and commands that have been read. Reading a line as the right command, and printing the right text, are only tested. So is naming the winner, and that a game starts with the pegs, shifts and hold that your options or your file asked for.
-- They cover the check before a save, and leave the time between that and the write to the standard library. That a save writes the right text, checks and touches no file but the one named, and gives the right message, is only tested.
-- They assume that memory lasts, and that the stack holds the computer's search, which goes at most 22 turns deep. They rely on what the standard library claims, including an unproved claim about its sort, and on its replacing a file whole and never creating one over another.
-
-Only tested:
-- **The diagram.** The marks of the band, the dots and the shading are compared with a slow model of the hull. test/referee.py plays the built program, and checks the pegs, holds, dots, prizes, scores, shifts, turns and prompts with rules and geometry of its own.
-- **The diagram's width, and its lists.** No line is wider than 79 characters, plain or in color. A prize and the report of a pull name each exposed peg once, and no other. Both are checked in every position of random games, with lists of up to 16 pegs.
-- **What's said about holds:** the panel's list, the turns that a refusal gives, and that any other reason comes first. The list is compared with a model that looks back through the moves.
-- **The options and the commands:** their spelling, their ranges, their messages, which seat plays each color and at what level, the level of `hint`, and color on a terminal. Reading the input, the loop around the turns, the prompt to save a finished game and the exit code aren't proved either.
-- **The file's text.** That a saved game loads as the one you left, holds included, is tested on random games, and by test/referee.py at every prompt. Random saves are cut at every byte, and none may load a move that wasn't made. Sorting a file's lines into seats, hold, pegs and moves, `--turn`, the refusals, the text of `moves` and the width of `help` are tested on examples.
-- **When files are written, and what survives.** A rewrite follows each move and undo. Simulated kills, power cuts and disk failures leave a whole save and harm no other file. Of two runs that save to one name at once, just one gets it. Random moves, undos and saves, mixed with other people's changes to the files, are compared with a model, as are the prompt after an unsaved last move and the exit code.
-- **The deal:** that it ends, shares the pegs evenly, and checks the balance as NOTES.md says. That its pegs have different holes and letters is also checked at run time.
-- **How well the computer plays.** Its search, which remembers the positions that it has seen, is compared with a plain minimax, and its levels with each other. That it keeps a sure win or draw is tested on random endgames: against a plain search of two shifts on any turns, with every hold and up to 8 pegs, and against every legal move with up to 11. The five seconds are tested on the slowest endgame that a search for one turned up, which takes about one.
+A file is refused if it has a bad line, a repeated letter or hole, or an illegal move, and the first such line is named. A last line of just `p` or `s` with no newline is bad, since the file may have been cut in the middle of a word. A cut between lines can't be noticed, and the file then loads as an earlier turn, or as a board with fewer pegs.

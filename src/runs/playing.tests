@@ -10,6 +10,23 @@ test "board 11 is the one in the README" with scenarios {
   })
 }
 
+const readme: [u8] = embed "../../README.md"
+
+test "the README's example runs exactly as shown" with scenarios {
+  text = readme.utf8_lossy()
+  example = text.cut_text("```\n$ tmp/main ").1 else panic("the README has no example")
+  lines = example.cut_text("```").0.lines()
+  var typed = "", printed = ""
+  for index in 1..lines.size {
+    line = "{lines[index]}\n"
+    if lines[index - 1].contains(" to move: ") { typed.add(line) } else { printed.add(line) }
+  }
+
+  with_tool(() => {
+    expect run_command(lines[0], input: typed) == CommandResult { stdout: printed }
+  })
+}
+
 test "quitting, or the end of the input, leaves the game" with scenarios {
   with_tool(() => {
     run = run_command("--board 7", input: each("quit\nhelp\n", ""))
