@@ -48,7 +48,7 @@ These are the ones that neither SPEC.md nor README.md gives.
 - A file has changed if any byte is different, or if a folder or a pipe has taken its place. That gives `g has changed, and wasn't saved over.`, and a file that can't be read or written gives `Can't save to g.` The next move or undo tries again, and succeeds if the old bytes are back.
 - A file that's gone is written anew, even one that was loaded with `--turn`.
 - If a save reports a failure, but its text is then found in the file, that text counts as this run's.
-- A save is out of date if the latest rewrite after a move or an undo failed or was refused, with no good save since. A typed `save` that fails doesn't make it so, even under the same name. A finished game then asks `The game isn't saved: save FILE, or quit.` until one of those is done.
+- A save is out of date if the latest rewrite after a move or an undo failed or was refused, with no good save since. A typed `save` that fails doesn't make it so, even under the same name. A finished game then asks `The game isn't saved: save FILE, or quit.` until a save works or you quit.
 
 ### A file's text
 - Case, extra spaces, tabs, blank lines, carriage returns and a byte-order mark at the start are ignored. Commas are allowed only in moves.
